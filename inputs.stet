@@ -1,0 +1,80 @@
+// What the trainer supplies, and the ranges that its numbers have to be in.
+//
+// The numbers are plain, and not ranged types, because the crew types them in. A C call that breaks
+// a type's range is stopped and loses the kiln, while a refusal can be shown on a screen.
+
+// The burners at one position. They give what it takes to hold the air at the setpoint, up to
+// `max_kw`, and can't cool it. With a `max_kw` of 0 they're off.
+pub data Burner { setpoint_celsius: F64, max_kw: F64 }
+
+// A stretch of the kiln. Its figures are for each of its positions, and a position holds one cart.
+pub data Zone {
+  positions: Int,
+  burner: Burner,
+  // The heat that it takes to warm the hot face of the lining by a degree.
+  lining_kj_per_degree: F64,
+  // What escapes through the walls, for each degree that the air is above the hall's.
+  loss_watts_per_degree: F64,
+}
+
+// One load of unfired ware.
+pub data Load {
+  // The trainer's own label, which comes back in the report.
+  id: Int,
+  dry_kg: F64,
+  // The surface that the air can reach.
+  area_m2: F64,
+  celsius: F64,
+  // Water, as a percentage of the dry mass.
+  moisture_percent: F64,
+}
+
+// The ranges are far wider than any real kiln needs. They keep every result finite, and the
+// histories within memory.
+pub table Setting       | low: F64 | high: F64 {
+  positions             | 1.0      | 1000.0
+  hall_celsius          | -50.0    | 100.0
+  air_kg_per_second     | 0.0      | 1000.0
+  setpoint_celsius      | -50.0    | 2000.0
+  max_kw                | 0.0      | 1e6
+  lining_kj_per_degree  | 0.001    | 1e6
+  loss_watts_per_degree | 0.0      | 1e6
+  dry_kg                | 0.001    | 1e6
+  area_m2               | 0.001    | 1e6
+  celsius               | -50.0    | 2000.0
+  moisture_percent      | 0.0      | 100.0
+}
+
+// Why a call did nothing.
+pub type Refusal = out_of_range(Setting) | no_such_position
+
+// Says what was wrong, in words for a screen.
+export fn Refusal.message(self) -> Text {
+  match self {
+    :out_of_range(setting) => "{setting.name} must be from {setting.low} to {setting.high}"
+    :no_such_position => "the kiln has no such position"
+  }
+}
+
+pub fn Setting.check(self, value: F64) fails Refusal {
+  if not @low <= value <= @high { fail :out_of_range(self) }
+}
+
+pub fn Burner.check(self) fails Refusal {
+  Setting.setpoint_celsius.check(@setpoint_celsius)
+  Setting.max_kw.check(@max_kw)
+}
+
+pub fn Zone.check(self) fails Refusal {
+  Setting.positions.check(F64(@positions))
+  @burner.check()
+  Setting.lining_kj_per_degree.check(@lining_kj_per_degree)
+  Setting.loss_watts_per_degree.check(@loss_watts_per_degree)
+}
+
+pub fn Load.check(self) fails Refusal {
+  Setting.dry_kg.check(@dry_kg)
+  Setting.area_m2.check(@area_m2)
+  Setting.celsius.check(@celsius)
+  Setting.moisture_percent.check(@moisture_percent)
+}

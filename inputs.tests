@@ -1,0 +1,31 @@
+import ./samples { basins, zone }
+
+test "a setting takes the ends of its range, and nothing beyond them" {
+  setting = each(Setting.all)
+  expect setting.check(each(setting.low, setting.high)) succeeds
+
+  below = setting.low.nextafter(-F64.infinity())
+  above = setting.high.nextafter(F64.infinity())
+  expect setting.check(each(below, above, F64.nan(), F64.infinity())) fails :out_of_range(_)
+}
+
+test "a refusal names the number that's wrong" {
+  bad = F64.nan()
+  expect zone(0).check() fails :out_of_range(:positions)
+  expect zone(1, bad).check() fails :out_of_range(:setpoint_celsius)
+  expect zone(1, max_kw: bad).check() fails :out_of_range(:max_kw)
+  expect Zone { ..zone(1), lining_kj_per_degree: bad }.check() fails :out_of_range(
+    :lining_kj_per_degree
+  )
+  expect Zone { ..zone(1), loss_watts_per_degree: bad }.check() fails :out_of_range(
+    :loss_watts_per_degree
+  )
+
+  load = basins(1)
+  expect Load { ..load, dry_kg: bad }.check() fails :out_of_range(:dry_kg)
+  expect Load { ..load, area_m2: bad }.check() fails :out_of_range(:area_m2)
+  expect Load { ..load, celsius: bad }.check() fails :out_of_range(:celsius)
+  expect Load { ..load, moisture_percent: bad }.check() fails :out_of_range(:moisture_percent)
+}
+
+expect Refusal.out_of_range(:dry_kg).message() == "dry_kg must be from 0.001 to 1000000"

@@ -1,0 +1,16 @@
+// A works' kiln and loads, for the tests to share.
+
+import ./inputs { Burner, Load, Zone }
+
+pub fn zone(positions: Int, setpoint_celsius: F64 = 20.0, max_kw: F64 = 0.0) -> Zone {
+  Zone {
+    positions,
+    burner: Burner { setpoint_celsius, max_kw },
+    lining_kj_per_degree: 300.0,
+    loss_watts_per_degree: 8.0,
+  }
+}
+
+pub fn basins(id: Int) -> Load {
+  Load { id, dry_kg: 400.0, area_m2: 20.0, celsius: 20.0, moisture_percent: 1.0 }
+}
