@@ -17,10 +17,21 @@ pub data Zone {
   loss_watts_per_degree: F64,
 }
 
+// What a kind of ware is made of.
+pub data Product {
+  // The thickest wall, which is heated from both sides.
+  wall_mm: F64,
+  // In watts per meter and degree.
+  conductivity: F64,
+  // In joules per kilogram and degree.
+  specific_heat: F64,
+}
+
 // One load of unfired ware.
 pub data Load {
   // The trainer's own label, which comes back in the report.
   id: Int,
+  product: Product,
   dry_kg: F64,
   // The surface that the air can reach.
   area_m2: F64,
@@ -39,6 +50,9 @@ pub table Setting       | low: F64 | high: F64 {
   max_kw                | 0.0      | 1e6
   lining_kj_per_degree  | 0.001    | 1e6
   loss_watts_per_degree | 0.0      | 1e6
+  wall_mm               | 0.1      | 1000.0
+  conductivity          | 0.001    | 1000.0
+  specific_heat         | 1.0      | 1e5
   dry_kg                | 0.001    | 1e6
   area_m2               | 0.001    | 1e6
   celsius               | -50.0    | 2000.0
@@ -72,7 +86,14 @@ pub fn Zone.check(self) fails Refusal {
   Setting.loss_watts_per_degree.check(@loss_watts_per_degree)
 }
 
+fn Product.check(self) fails Refusal {
+  Setting.wall_mm.check(@wall_mm)
+  Setting.conductivity.check(@conductivity)
+  Setting.specific_heat.check(@specific_heat)
+}
+
 pub fn Load.check(self) fails Refusal {
+  @product.check()
   Setting.dry_kg.check(@dry_kg)
   Setting.area_m2.check(@area_m2)
   Setting.celsius.check(@celsius)

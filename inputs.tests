@@ -1,4 +1,4 @@
-import ./samples { basins, zone }
+import ./samples { basins, china, zone }
 
 test "a setting takes the ends of its range, and nothing beyond them" {
   setting = each(Setting.all)
@@ -26,6 +26,10 @@ test "a refusal names the number that's wrong" {
   expect Load { ..load, area_m2: bad }.check() fails :out_of_range(:area_m2)
   expect Load { ..load, celsius: bad }.check() fails :out_of_range(:celsius)
   expect Load { ..load, moisture_percent: bad }.check() fails :out_of_range(:moisture_percent)
+
+  expect Product { ..china, wall_mm: bad }.check() fails :out_of_range(:wall_mm)
+  expect Product { ..china, conductivity: bad }.check() fails :out_of_range(:conductivity)
+  expect Product { ..china, specific_heat: bad }.check() fails :out_of_range(:specific_heat)
 }
 
 expect Refusal.out_of_range(:dry_kg).message() == "dry_kg must be from 0.001 to 1000000"

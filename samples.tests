@@ -1,6 +1,6 @@
 // A works' kiln and loads, for the tests to share.
 
-import ./inputs { Burner, Load, Zone }
+import ./inputs { Burner, Load, Product, Zone }
 
 pub fn zone(positions: Int, setpoint_celsius: F64 = 20.0, max_kw: F64 = 0.0) -> Zone {
   Zone {
@@ -11,6 +11,8 @@ pub fn zone(positions: Int, setpoint_celsius: F64 = 20.0, max_kw: F64 = 0.0) -> 
   }
 }
 
+pub const china = Product { wall_mm: 20.0, conductivity: 0.6, specific_heat: 1000.0 }
+
 pub fn basins(id: Int) -> Load {
-  Load { id, dry_kg: 400.0, area_m2: 20.0, celsius: 20.0, moisture_percent: 1.0 }
+  Load { id, product: china, dry_kg: 400.0, area_m2: 20.0, celsius: 20.0, moisture_percent: 1.0 }
 }
