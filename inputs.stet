@@ -60,13 +60,15 @@ pub table Setting       | low: F64 | high: F64 {
 }
 
 // Why a call did nothing.
-pub type Refusal = out_of_range(Setting) | no_such_position
+pub type Refusal = out_of_range(Setting) | no_such_position | no_such_zone | negative_time
 
 // Says what was wrong, in words for a screen.
 export fn Refusal.message(self) -> Text {
   match self {
     :out_of_range(setting) => "{setting.name} must be from {setting.low} to {setting.high}"
     :no_such_position => "the kiln has no such position"
+    :no_such_zone => "the kiln has no such zone"
+    :negative_time => "time can't run backward"
   }
 }
 
