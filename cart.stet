@@ -18,4 +18,6 @@ pub fn Cart.enter(load: Load, second: Int) -> Cart {
 }
 
 // Passes one second, in which the load takes in `joules`.
-pub fn Cart.spend_second(edit self, joules: F64) { @history.ware.conduct(@history.load, joules) }
+pub fn Cart.spend_second(edit self, joules: F64) {
+  @history.ware.spend_second(@history.load, joules)
+}

@@ -17,7 +17,7 @@ pub data Zone {
   loss_watts_per_degree: F64,
 }
 
-// What a kind of ware is made of.
+// A kind of ware, and how it responds to heat.
 pub data Product {
   // The thickest wall, which is heated from both sides.
   wall_mm: F64,
@@ -25,6 +25,12 @@ pub data Product {
   conductivity: F64,
   // In joules per kilogram and degree.
   specific_heat: F64,
+  // With its core at 100 C, the ware loses 63% of its water in this time.
+  drying_minutes: F64,
+  // A minute with the core at this temperature counts as one minute of firing.
+  maturing_celsius: F64,
+  // Firing goes twice as fast for each rise of this many degrees.
+  doubling_degrees: F64,
 }
 
 // One load of unfired ware.
@@ -53,6 +59,9 @@ pub table Setting       | low: F64 | high: F64 {
   wall_mm               | 0.1      | 1000.0
   conductivity          | 0.001    | 1000.0
   specific_heat         | 1.0      | 1e5
+  drying_minutes        | 0.1      | 1e6
+  maturing_celsius      | 0.0      | 2000.0
+  doubling_degrees      | 5.0      | 1000.0
   dry_kg                | 0.001    | 1e6
   area_m2               | 0.001    | 1e6
   celsius               | -50.0    | 2000.0
@@ -92,6 +101,9 @@ fn Product.check(self) fails Refusal {
   Setting.wall_mm.check(@wall_mm)
   Setting.conductivity.check(@conductivity)
   Setting.specific_heat.check(@specific_heat)
+  Setting.drying_minutes.check(@drying_minutes)
+  Setting.maturing_celsius.check(@maturing_celsius)
+  Setting.doubling_degrees.check(@doubling_degrees)
 }
 
 pub fn Load.check(self) fails Refusal {

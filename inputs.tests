@@ -30,6 +30,9 @@ test "a refusal names the number that's wrong" {
   expect Product { ..china, wall_mm: bad }.check() fails :out_of_range(:wall_mm)
   expect Product { ..china, conductivity: bad }.check() fails :out_of_range(:conductivity)
   expect Product { ..china, specific_heat: bad }.check() fails :out_of_range(:specific_heat)
+  expect Product { ..china, drying_minutes: bad }.check() fails :out_of_range(:drying_minutes)
+  expect Product { ..china, maturing_celsius: bad }.check() fails :out_of_range(:maturing_celsius)
+  expect Product { ..china, doubling_degrees: bad }.check() fails :out_of_range(:doubling_degrees)
 }
 
 expect Refusal.out_of_range(:dry_kg).message() == "dry_kg must be from 0.001 to 1000000"

@@ -11,7 +11,14 @@ pub fn zone(positions: Int, setpoint_celsius: F64 = 20.0, max_kw: F64 = 0.0) -> 
   }
 }
 
-pub const china = Product { wall_mm: 20.0, conductivity: 0.6, specific_heat: 1000.0 }
+pub const china = Product {
+  wall_mm: 20.0,
+  conductivity: 0.6,
+  specific_heat: 1000.0,
+  drying_minutes: 15.0,
+  maturing_celsius: 1200.0,
+  doubling_degrees: 25.0,
+}
 
 pub fn basins(id: Int) -> Load {
   Load { id, product: china, dry_kg: 400.0, area_m2: 20.0, celsius: 20.0, moisture_percent: 1.0 }

@@ -1,10 +1,17 @@
 // What heat does to one load. Half of its mass is the surface, and the other half is the core.
 
-import ./inputs { Load }
+import ./inputs { Load, Product }
 import ./pool { Pool }
 
 // The state of a load at one moment.
-pub data Ware { surface_celsius: F64, core_celsius: F64 }
+pub data Ware {
+  surface_celsius: F64,
+  core_celsius: F64,
+  // The water that's left, as a percentage of the dry mass.
+  moisture_percent: F64,
+  // The firing so far, as minutes at the product's maturing temperature.
+  firing_minutes: F64,
+}
 
 const zero_celsius_in_kelvin = 273.15
 
@@ -14,8 +21,21 @@ const convection = 20.0
 // The Stefan-Boltzmann constant, times an emissivity for ware that partly shades itself.
 const radiation = 5.670e-8 * 0.5
 
+const joules_per_kg_evaporated = 2.26e6
+
+// Water's vapor pressure, and so the rate of drying, goes as exp(-this / kelvin).
+const evaporation_kelvin = 4900.0
+
+// A kiln's air is damp, so ware doesn't dry below this, and drying can't cool it below this.
+const dew_point_celsius = 30.0
+
 pub fn Ware.unfired(load: Load) -> Ware {
-  Ware { surface_celsius: load.celsius, core_celsius: load.celsius }
+  Ware {
+    surface_celsius: load.celsius,
+    core_celsius: load.celsius,
+    moisture_percent: load.moisture_percent,
+    firing_minutes: 0.0,
+  }
 }
 
 // Returns the load as the air around it feels it, for the next second.
@@ -27,11 +47,39 @@ pub fn Ware.felt_by_air(self, load: Load, air_celsius: F64) -> Pool {
 }
 
 // Passes one second, in which the surface takes in `joules`, or gives them up if they're negative.
-pub fn Ware.conduct(edit self, load: Load, joules: F64) {
+pub fn Ware.spend_second(edit self, load: Load, joules: F64) {
+  @conduct(load, joules)
+  @dry(load)
+  @mature(load.product)
+}
+
+fn Ware.conduct(edit self, load: Load, joules: F64) {
   @surface_celsius = @felt_at_surface(load).celsius_after(joules)
   core = half_of(load, @core_celsius)
   inward = core.behind(wall_watts_per_degree(load)).joules_to_reach(@surface_celsius)
   @core_celsius = core.celsius_after(inward)
+}
+
+// The core dries last, so it sets the rate, and gives up the heat that evaporation takes.
+fn Ware.dry(edit self, load: Load) {
+  if @moisture_percent == 0.0 or @core_celsius <= dew_point_celsius { return }
+
+  boiling = 100.0 + zero_celsius_in_kelvin
+  kelvin = @core_celsius + zero_celsius_in_kelvin
+  speed = (evaporation_kelvin * (1.0 / boiling - 1.0 / kelvin)).exp()
+  share = min(speed / (load.product.drying_minutes * 60.0), 1.0)
+
+  core = half_of(load, @core_celsius)
+  joules_per_percent = load.dry_kg / 100.0 * joules_per_kg_evaporated
+  spare_joules = -core.joules_to_reach(dew_point_celsius)
+  lost_percent = min(share * @moisture_percent, spare_joules / joules_per_percent)
+  @moisture_percent -= lost_percent
+  @core_celsius = core.celsius_after(-lost_percent * joules_per_percent)
+}
+
+fn Ware.mature(edit self, product: Product) {
+  doublings = (@core_celsius - product.maturing_celsius) / product.doubling_degrees
+  @firing_minutes += doublings.exp2() / 60.0
 }
 
 fn Ware.felt_at_surface(self, load: Load) -> Pool {
