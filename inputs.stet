@@ -17,6 +17,27 @@ pub data Zone {
   loss_watts_per_degree: F64,
 }
 
+// What a product can stand. A spread is the difference between the surface and the core, in
+// degrees.
+pub data Limits {
+  // steam: above this temperature, the ware may hold no more water than `dry_percent`.
+  dry_by_celsius: F64,
+  dry_percent: F64,
+  // heating_shock: how far the surface may be above the core.
+  heating_spread: F64,
+  // cooling_shock: how far the surface may be below the core.
+  cooling_spread: F64,
+  // quartz_shock: the spread either way, while any of the wall is from 553 to 593 C.
+  quartz_spread: F64,
+  // too_hot: the ware slumps above this.
+  peak_celsius: F64,
+  // too_little_firing and too_much_firing, in minutes at the maturing temperature.
+  min_firing_minutes: F64,
+  max_firing_minutes: F64,
+  // hot_exit: how hot the ware may be when it meets the hall's air.
+  exit_celsius: F64,
+}
+
 // A kind of ware, and how it responds to heat.
 pub data Product {
   // The thickest wall, which is heated from both sides.
@@ -31,6 +52,7 @@ pub data Product {
   maturing_celsius: F64,
   // Firing goes twice as fast for each rise of this many degrees.
   doubling_degrees: F64,
+  limits: Limits,
 }
 
 // One load of unfired ware.
@@ -56,6 +78,15 @@ pub table Setting       | low: F64 | high: F64 {
   max_kw                | 0.0      | 1e6
   lining_kj_per_degree  | 0.001    | 1e6
   loss_watts_per_degree | 0.0      | 1e6
+  dry_by_celsius        | -50.0    | 2000.0
+  dry_percent           | 0.0      | 100.0
+  heating_spread        | 0.0      | 3000.0
+  cooling_spread        | 0.0      | 3000.0
+  quartz_spread         | 0.0      | 3000.0
+  peak_celsius          | -50.0    | 2000.0
+  min_firing_minutes    | 0.0      | 1e9
+  max_firing_minutes    | 0.0      | 1e9
+  exit_celsius          | -50.0    | 2000.0
   wall_mm               | 0.1      | 1000.0
   conductivity          | 0.001    | 1000.0
   specific_heat         | 1.0      | 1e5
@@ -69,12 +100,18 @@ pub table Setting       | low: F64 | high: F64 {
 }
 
 // Why a call did nothing.
-pub type Refusal = out_of_range(Setting) | no_such_position | no_such_zone | negative_time
+pub type Refusal =
+  | out_of_range(Setting)
+  | firing_limits_crossed
+  | no_such_position
+  | no_such_zone
+  | negative_time
 
 // Says what was wrong, in words for a screen.
 export fn Refusal.message(self) -> Text {
   match self {
     :out_of_range(setting) => "{setting.name} must be from {setting.low} to {setting.high}"
+    :firing_limits_crossed => "min_firing_minutes must not be above max_firing_minutes"
     :no_such_position => "the kiln has no such position"
     :no_such_zone => "the kiln has no such zone"
     :negative_time => "time can't run backward"
@@ -97,6 +134,19 @@ pub fn Zone.check(self) fails Refusal {
   Setting.loss_watts_per_degree.check(@loss_watts_per_degree)
 }
 
+fn Limits.check(self) fails Refusal {
+  Setting.dry_by_celsius.check(@dry_by_celsius)
+  Setting.dry_percent.check(@dry_percent)
+  Setting.heating_spread.check(@heating_spread)
+  Setting.cooling_spread.check(@cooling_spread)
+  Setting.quartz_spread.check(@quartz_spread)
+  Setting.peak_celsius.check(@peak_celsius)
+  Setting.min_firing_minutes.check(@min_firing_minutes)
+  Setting.max_firing_minutes.check(@max_firing_minutes)
+  Setting.exit_celsius.check(@exit_celsius)
+  if @min_firing_minutes > @max_firing_minutes { fail :firing_limits_crossed }
+}
+
 fn Product.check(self) fails Refusal {
   Setting.wall_mm.check(@wall_mm)
   Setting.conductivity.check(@conductivity)
@@ -104,6 +154,7 @@ fn Product.check(self) fails Refusal {
   Setting.drying_minutes.check(@drying_minutes)
   Setting.maturing_celsius.check(@maturing_celsius)
   Setting.doubling_degrees.check(@doubling_degrees)
+  @limits.check()
 }
 
 pub fn Load.check(self) fails Refusal {

@@ -35,4 +35,25 @@ test "a refusal names the number that's wrong" {
   expect Product { ..china, doubling_degrees: bad }.check() fails :out_of_range(:doubling_degrees)
 }
 
+test "a refusal names the limit that's wrong" {
+  bad = F64.nan()
+  limits = china.limits
+  expect Limits { ..limits, dry_by_celsius: bad }.check() fails :out_of_range(:dry_by_celsius)
+  expect Limits { ..limits, dry_percent: bad }.check() fails :out_of_range(:dry_percent)
+  expect Limits { ..limits, heating_spread: bad }.check() fails :out_of_range(:heating_spread)
+  expect Limits { ..limits, cooling_spread: bad }.check() fails :out_of_range(:cooling_spread)
+  expect Limits { ..limits, quartz_spread: bad }.check() fails :out_of_range(:quartz_spread)
+  expect Limits { ..limits, peak_celsius: bad }.check() fails :out_of_range(:peak_celsius)
+  expect Limits { ..limits, min_firing_minutes: bad }.check() fails :out_of_range(
+    :min_firing_minutes
+  )
+  expect Limits { ..limits, max_firing_minutes: bad }.check() fails :out_of_range(
+    :max_firing_minutes
+  )
+  expect Limits { ..limits, exit_celsius: bad }.check() fails :out_of_range(:exit_celsius)
+
+  crossed = Product { ..china, limits: Limits { ..limits, min_firing_minutes: 151.0 } }
+  expect Load { ..basins(1), product: crossed }.check() fails :firing_limits_crossed
+}
+
 expect Refusal.out_of_range(:dry_kg).message() == "dry_kg must be from 0.001 to 1000000"

@@ -1,6 +1,6 @@
 // A works' kiln and loads, for the tests to share.
 
-import ./inputs { Burner, Load, Product, Zone }
+import ./inputs { Burner, Limits, Load, Product, Zone }
 
 pub fn zone(positions: Int, setpoint_celsius: F64 = 20.0, max_kw: F64 = 0.0) -> Zone {
   Zone {
@@ -18,6 +18,17 @@ pub const china = Product {
   drying_minutes: 15.0,
   maturing_celsius: 1200.0,
   doubling_degrees: 25.0,
+  limits: Limits {
+    dry_by_celsius: 200.0,
+    dry_percent: 0.2,
+    heating_spread: 60.0,
+    cooling_spread: 70.0,
+    quartz_spread: 30.0,
+    peak_celsius: 1230.0,
+    min_firing_minutes: 40.0,
+    max_firing_minutes: 150.0,
+    exit_celsius: 200.0,
+  },
 }
 
 pub fn basins(id: Int) -> Load {

@@ -2,7 +2,7 @@
 // and the air flows the other way.
 
 import ./air { Reading }
-import ./cart { Cart, History }
+import ./cart { Cart, History, Report }
 import ./inputs { Burner, Load, Refusal, Setting, Zone }
 
 // The kiln and all that's in it.
@@ -39,20 +39,25 @@ export fn Kiln.new(zones: [Zone], hall_celsius: F64, air_kg_per_second: F64) -> 
   Kiln { zones, hall_celsius, air_kg_per_second, readings, carts }
 }
 
-// Pushes a cart in, which moves every other cart along and takes no time. Returns the one that this
-// pushes out, or none if the last position was a gap.
-export fn Kiln.push(edit self, load: Load) -> History? fails Refusal {
+// Pushes a cart in, which moves every other cart along and takes no time. Returns the report of
+// the one that this pushes out, or none if the last position was a gap.
+export fn Kiln.push(edit self, load: Load) -> Report? fails Refusal {
   load.check()
   @shift(Cart.enter(load, @clock))
 }
 
 // Moves every cart along as `push` does, and leaves a gap at the entrance.
-export fn Kiln.push_gap(edit self) -> History? { @shift(none) }
+export fn Kiln.push_gap(edit self) -> Report? { @shift(none) }
 
-fn Kiln.shift(edit self, take entering: Cart?) -> History? {
+fn Kiln.shift(edit self, take entering: Cart?) -> Report? {
+  last = @carts.size - 1
+  for position in 0..last {
+    if edit @carts[position] is some(staying) { staying.move_on() }
+  }
+
   @carts.insert(0, entering)
-  leaving = @carts.remove(@carts.size - 1)
-  leaving?.history
+  leaving = try @carts.remove(last + 1)
+  leaving.leave()
 }
 
 // Lets time pass with the carts standing still. A stoppage is just a long run between two pushes.
@@ -70,7 +75,7 @@ fn Kiln.tick(edit self) {
     edit reading = @readings[position]
     zone = @zones[reading.zone]
     if edit @carts[position] is some(standing) {
-      ware = standing.history.ware.felt_by_air(standing.history.load, reading.air_celsius)
+      ware = standing.felt_by_air(reading.air_celsius)
       reading.mix(zone, @hall_celsius, arriving, ware)
       standing.spend_second(ware.joules_to_reach(reading.air_celsius))
     } else {

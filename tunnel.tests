@@ -7,17 +7,17 @@ fn Kiln.air_at(self, position: Int) -> F64 { @reading_at(position).air_celsius }
 
 fn Kiln.history(self, position: Int) -> History { @cart_at(position) else panic("it's a gap") }
 
-fn Kiln.ware(self, position: Int) -> Ware { @history(position).ware }
+fn Kiln.ware(self, position: Int) -> Ware { @history(position).latest.ware }
 
 test "carts and gaps leave in the order they entered" (ids: List<Int?>) {
   length = each(1, 2, 5)
   var kiln = cold_kiln([zone(length)]), left = List<Int?>()
   for id in ids {
     out = if id is some(number) { kiln.push(basins(number)) } else { kiln.push_gap() }
-    left.push(out?.load.id)
+    left.push(out?.history.load.id)
   }
 
-  for _ in 0..length { left.push(kiln.push_gap()?.load.id) }
+  for _ in 0..length { left.push(kiln.push_gap()?.history.load.id) }
   expect left[..length].all(id => id is none)
   expect left[length..] == ids
 }

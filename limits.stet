@@ -1,0 +1,51 @@
+// When a limit is broken, and what that means for the load.
+
+import ./inputs { Limits }
+import ./ware { Ware }
+
+// What a load is fit for, from best to worst. A load gets the worst verdict that it has earned.
+pub type Verdict = sound | underfired | overfired | crack_risk
+
+pub type Stage = inside | at_exit
+
+// The ways to spoil a load. `Limits` has the figures for each. The last two are judged as the cart
+// leaves, and the others every second.
+pub table Limit     | verdict: Verdict | stage: Stage {
+  steam             | :crack_risk      | :inside
+  heating_shock     | :crack_risk      | :inside
+  cooling_shock     | :crack_risk      | :inside
+  quartz_shock      | :crack_risk      | :inside
+  too_hot           | :overfired       | :inside
+  too_much_firing   | :overfired       | :inside
+  hot_exit          | :crack_risk      | :at_exit
+  too_little_firing | :underfired      | :at_exit
+}
+
+// Quartz changes its size at 573 C, and a real body goes through that change over a band.
+const quartz_from_celsius = 553.0
+const quartz_to_celsius = 593.0
+
+// Returns the name of the case, such as "quartz_shock".
+export fn Limit.label(self) -> Str { @name }
+
+// Returns the name of the case, such as "crack_risk".
+export fn Verdict.label(self) -> Str { @name }
+
+// A load that's exactly at a limit keeps it.
+pub fn Limit.is_kept(self, limits: Limits, ware: Ware) -> Bool {
+  lead = ware.surface_celsius - ware.core_celsius
+  hottest = max(ware.surface_celsius, ware.core_celsius)
+  coldest = min(ware.surface_celsius, ware.core_celsius)
+  match self {
+    :steam => hottest <= limits.dry_by_celsius or ware.moisture_percent <= limits.dry_percent
+    :heating_shock => lead <= limits.heating_spread
+    :cooling_shock => -lead <= limits.cooling_spread
+    :quartz_shock => hottest < quartz_from_celsius
+      or coldest > quartz_to_celsius
+      or lead.abs() <= limits.quartz_spread
+    :too_hot => hottest <= limits.peak_celsius
+    :too_much_firing => ware.firing_minutes <= limits.max_firing_minutes
+    :hot_exit => hottest <= limits.exit_celsius
+    :too_little_firing => ware.firing_minutes >= limits.min_firing_minutes
+  }
+}
