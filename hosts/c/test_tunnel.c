@@ -1,0 +1,115 @@
+// Tests the built library through its C interface.
+#include "works.h"
+
+#include <stdio.h>
+#include <stdlib.h>
+#include <string.h>
+
+#define CHECK(condition)                                                  \
+  do {                                                                    \
+    if (!(condition)) {                                                   \
+      fprintf(stderr, "%s:%d: failed: %s\n", __FILE__, __LINE__, #condition); \
+      exit(1);                                                            \
+    }                                                                     \
+  } while (0)
+
+static tunnel_Kiln kiln_of(const tunnel_Zone *layout, size_t count) {
+  tunnel_KilnOrRefusal made =
+      tunnel_Kiln_new((tunnel_ZoneSlice){layout, count}, HALL_CELSIUS, AIR_KG_PER_SECOND);
+  CHECK(made.kind == tunnel_KilnOrRefusal_ok);
+  return made.ok;
+}
+
+static void run(tunnel_Kiln *kiln, int64_t seconds) {
+  CHECK(tunnel_Kiln_run(kiln, seconds).kind == tunnel_NothingOrRefusal_ok);
+}
+
+static tunnel_ReportOrNone push(tunnel_Kiln *kiln, tunnel_Load load) {
+  tunnel_ReportOrNoneOrRefusal pushed = tunnel_Kiln_push(kiln, &load);
+  CHECK(pushed.kind == tunnel_ReportOrNoneOrRefusal_ok);
+  return pushed.ok;
+}
+
+// Every other cart holds a product that slumps below the firing zone's setpoint.
+static void neighbors_are_judged_by_their_own_limits(void) {
+  tunnel_Kiln kiln = kiln_of(zones, ZONE_COUNT);
+  int64_t length = tunnel_Kiln_length(&kiln);
+  for (int64_t id = 0; id < length + 60; id++) {
+    tunnel_Load load = basins(id);
+    if (id % 2) load.product.limits.peak_celsius = 1190;
+    tunnel_ReportOrNone out = push(&kiln, load);
+    CHECK(out.is_some == (id >= length));
+
+    const tunnel_History *history = &out.value.history;
+    if (out.is_some) {
+      CHECK(history->load.id == id - length);
+      CHECK(history->latest.second - history->entered_at == length * PUSH_SECONDS);
+      CHECK(history->departures.size == (size_t)length);
+    }
+
+    bool is_settled = id >= length + 40;
+    if (is_settled && history->load.id % 2) {
+      CHECK(out.value.verdict == tunnel_Verdict_overfired && history->breaches.size == 1);
+      tunnel_Breach breach = history->breaches.data[0];
+      CHECK(breach.limit == tunnel_Limit_too_hot);
+      CHECK(tunnel_Kiln_reading_at(&kiln, breach.at.position).ok.zone == FIRING);
+    } else if (is_settled) {
+      CHECK(out.value.verdict == tunnel_Verdict_sound && history->breaches.size == 0);
+    }
+
+    tunnel_drop_ReportOrNone(&out);
+    run(&kiln, PUSH_SECONDS);
+  }
+  tunnel_drop_Kiln(&kiln);
+}
+
+static void a_typing_mistake_is_refused_and_the_kiln_goes_on(void) {
+  tunnel_Kiln kiln = kiln_of(zones, ZONE_COUNT);
+  CHECK(!push(&kiln, basins(7)).is_some);
+
+  tunnel_Burner typo = {.setpoint_celsius = 12000, .max_kw = 200};
+  tunnel_NothingOrRefusal set = tunnel_Kiln_set_burner(&kiln, FIRING, &typo);
+  CHECK(set.kind == tunnel_NothingOrRefusal_failed);
+  tunnel_Text message = tunnel_Refusal_message(&set.failed);
+  const char *wanted = "setpoint_celsius must be from -50 to 2000";
+  CHECK(message.size == strlen(wanted) && !memcmp(message.data, wanted, message.size));
+  tunnel_drop_Text(&message);
+
+  tunnel_Load blank = {0};
+  CHECK(tunnel_Kiln_push(&kiln, &blank).kind == tunnel_ReportOrNoneOrRefusal_failed);
+  CHECK(tunnel_Kiln_run(&kiln, -1).failed.kind == tunnel_Refusal_negative_time);
+  CHECK(tunnel_Kiln_set_airflow(&kiln, -1).failed.out_of_range == tunnel_Setting_air_kg_per_second);
+  CHECK(tunnel_Kiln_cart_at(&kiln, INT64_MIN).failed.kind == tunnel_Refusal_no_such_position);
+
+  run(&kiln, 60);
+  tunnel_HistoryOrNone cart = tunnel_Kiln_cart_at(&kiln, 0).ok;
+  CHECK(cart.is_some && cart.value.load.id == 7 && cart.value.latest.second == 60);
+  tunnel_drop_HistoryOrNone(&cart);
+  tunnel_drop_Kiln(&kiln);
+}
+
+static void the_longest_kiln_keeps_its_order_through_a_stoppage(void) {
+  enum { LENGTH = 1000, STOPPAGE = 3600 };
+  tunnel_Zone zone = zones[FIRING];
+  zone.positions = LENGTH;
+  tunnel_Kiln kiln = kiln_of(&zone, 1);
+  for (int64_t id = 0; id < LENGTH; id++) CHECK(!push(&kiln, basins(id)).is_some);
+
+  run(&kiln, STOPPAGE);
+  for (int64_t id = 0; id < LENGTH; id++) {
+    tunnel_ReportOrNone out = tunnel_Kiln_push_gap(&kiln);
+    CHECK(out.is_some && out.value.history.load.id == id);
+    CHECK(out.value.verdict == tunnel_Verdict_crack_risk);
+    CHECK(out.value.history.breaches.data[0].at.position == LENGTH - 1 - id);
+    tunnel_drop_ReportOrNone(&out);
+  }
+  CHECK(tunnel_Kiln_now(&kiln) == STOPPAGE);
+  tunnel_drop_Kiln(&kiln);
+}
+
+int main(void) {
+  neighbors_are_judged_by_their_own_limits();
+  a_typing_mistake_is_refused_and_the_kiln_goes_on();
+  the_longest_kiln_keeps_its_order_through_a_stoppage();
+  return 0;
+}
