@@ -1,0 +1,142 @@
+// Checks of the whole kiln's heat, through the calls that a trainer has.
+
+import random
+import ../inputs { Burner, Load, Product, Setting, Zone }
+import ../samples { basins, china, zone }
+import ../tunnel { Kiln }
+
+// The heat that a kiln of sample zones holds above 0 C, less what its water will take to evaporate.
+fn joules_held(kiln: Kiln) -> F64 {
+  var joules = 0.0
+  for position in 0..kiln.length() {
+    joules += 300_000.0 * kiln.reading_at(position).air_celsius
+    if kiln.cart_at(position) is some(cart) {
+      ware = cart.latest.ware
+      mean = (ware.surface_celsius + ware.core_celsius) / 2.0
+      joules += cart.load.dry_kg * (1000.0 * mean - 2.26e6 * ware.moisture_percent / 100.0)
+    }
+  }
+
+  joules
+}
+
+type Pushes = List<Bool> where it.size <= 8
+
+test "the burners' heat is held, or leaves by the walls or the flue" (pushes: Pushes, fan: u8) {
+  kg_per_second = F64(fan) / 100.0
+  var kiln = Kiln.new([zone(2), zone(1, 900.0, 3000.0), zone(1)], 20.0, kg_per_second)
+  for is_cart in pushes {
+    _ = if is_cart { kiln.push(basins(1)) } else { kiln.push_gap() }
+    var joules = joules_held(kiln)
+    for _ in 0..200 {
+      kiln.run(1)
+      joules -= 1100.0 * kg_per_second * (kiln.reading_at(0).air_celsius - 20.0)
+      for position in 0..kiln.length() {
+        reading = kiln.reading_at(position)
+        joules += 1000.0 * reading.burner_kw - 8.0 * (reading.air_celsius - 20.0)
+      }
+    }
+
+    expect joules_held(kiln).is_near(joules, 0.01)
+  }
+}
+
+test "a dry load agrees with the equations of heat, solved in small plain steps" {
+  var kiln = Kiln.new([zone(1), zone(1, 2000.0, 1000.0)], 20.0, 1.0)
+  _ = kiln.push(Load { ..basins(1), moisture_percent: 0.0 })
+
+  var near = 20.0, far = 20.0, surface = 20.0, core = 20.0
+  for _ in 0..30 {
+    kiln.run(60)
+    for _ in 0..60 * 20 {
+      radiated = 0.5 * 5.67e-8 * ((near + 273.15).powi(4) - (surface + 273.15).powi(4))
+      to_surface = 20.0 * (20.0 * (near - surface) + radiated)
+      to_core = 0.6 * 20.0 / 0.01 * (surface - core)
+      near += 0.05 * (1100.0 * (far - near) - 8.0 * (near - 20.0) - to_surface) / 300_000.0
+      far += 0.05 * (1e6 - 1108.0 * (far - 20.0)) / 300_000.0
+      surface += 0.05 * (to_surface - to_core) / 200_000.0
+      core += 0.05 * to_core / 200_000.0
+    }
+
+    // The kiln's own steps are a second long, and nothing here moves by a degree in one.
+    cart = kiln.cart_at(0) else panic("it was pushed in")
+    expect kiln.reading_at(0).air_celsius.is_near(near, 1.0)
+    expect cart.latest.ware.surface_celsius.is_near(surface, 1.0)
+    expect cart.latest.ware.core_celsius.is_near(core, 1.0)
+  }
+
+  expect core > 500.0
+}
+
+// Returns an end of a setting's range, or a number between them.
+fn pick(edit rng: random.Rng, setting: Setting) -> F64 {
+  match rng.below(3) {
+    0 => setting.low
+    1 => setting.high
+    else => setting.low + (setting.high - setting.low) * rng.float().powi(4)
+  }
+}
+
+fn wild_zone(edit rng: random.Rng) -> Zone {
+  Zone {
+    positions: 1,
+    burner: Burner {
+      setpoint_celsius: pick(edit rng, :setpoint_celsius),
+      max_kw: pick(edit rng, :max_kw),
+    },
+    lining_kj_per_degree: pick(edit rng, :lining_kj_per_degree),
+    loss_watts_per_degree: pick(edit rng, :loss_watts_per_degree),
+  }
+}
+
+fn wild_load(edit rng: random.Rng) -> Load {
+  product = Product {
+    wall_mm: pick(edit rng, :wall_mm),
+    conductivity: pick(edit rng, :conductivity),
+    specific_heat: pick(edit rng, :specific_heat),
+    drying_minutes: pick(edit rng, :drying_minutes),
+    maturing_celsius: pick(edit rng, :maturing_celsius),
+    doubling_degrees: pick(edit rng, :doubling_degrees),
+    limits: china.limits,
+  }
+
+  Load {
+    id: 1,
+    product,
+    dry_kg: pick(edit rng, :dry_kg),
+    area_m2: pick(edit rng, :area_m2),
+    celsius: pick(edit rng, :celsius),
+    moisture_percent: pick(edit rng, :moisture_percent),
+  }
+}
+
+test "at the ends of every range, nothing overshoots, gets wetter or is unfired" (seed: u32) {
+  var rng = random.new(seed)
+  zones = List.filled_by(3, _ => wild_zone(edit rng))
+  hall = pick(edit rng, :hall_celsius)
+  var kiln = Kiln.new(zones, hall, pick(edit rng, :air_kg_per_second))
+
+  // Drying can cool a load to the dew point of 30 C. The margin is for rounding.
+  var low = min(hall, 30.0), high = hall
+  for each_zone in zones { high = max(high, each_zone.burner.setpoint_celsius) }
+  margin = 1e-6
+
+  for _ in 0..6 {
+    load = wild_load(edit rng)
+    (low, high) = (min(low, load.celsius), max(high, load.celsius))
+    _ = kiln.push(load)
+    for _ in 0..20 {
+      before = copy kiln
+      kiln.run(1)
+      for position in 0..3 {
+        expect low - margin <= kiln.reading_at(position).air_celsius <= high + margin
+        was = before.cart_at(position)?.latest.ware else continue
+        ware = kiln.cart_at(position)?.latest.ware else panic("carts don't move in a run")
+        expect low - margin <= ware.surface_celsius <= high + margin
+        expect low - margin <= ware.core_celsius <= high + margin
+        expect 0.0 <= ware.moisture_percent <= was.moisture_percent
+        expect was.firing_minutes <= ware.firing_minutes < F64.infinity()
+      }
+    }
+  }
+}

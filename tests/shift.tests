@@ -1,0 +1,179 @@
+// Generated shifts of work, checked against a plain log of where each load was in every second.
+
+import ../cart { Breach, Report, Snapshot }
+import ../inputs { Burner, Limits, Load, Product }
+import ../limits { Limit, Verdict }
+import ../samples { basins, china, zone }
+import ../tunnel { Kiln }
+import ../ware { Ware }
+
+type Kind = thin | thick | tough
+type Step = push(Kind) | gap | wait(u8) | stoppage | fire(Bool) | fan(Bool)
+type Steps = List<Step> where it.size <= 16
+
+// The loads are light and fire quickly, so that a few minutes can break any limit.
+fn load_of(kind: Kind, id: Int) -> Load {
+  quick = Product { ..china, wall_mm: 4.0, drying_minutes: 2.0, maturing_celsius: 1100.0 }
+  tough = Limits {
+    ..china.limits,
+    heating_spread: 900.0,
+    cooling_spread: 900.0,
+    quartz_spread: 900.0,
+    dry_percent: 5.0,
+    peak_celsius: 1300.0,
+    exit_celsius: 1300.0,
+    min_firing_minutes: 0.0,
+  }
+
+  product = match kind {
+    :thin => quick
+    :thick => Product { ..quick, wall_mm: 30.0 }
+    :tough => Product { ..quick, limits: tough }
+  }
+
+  Load { ..basins(id), product, dry_kg: 40.0 }
+}
+
+data Logged { load: Load, seconds: List<Snapshot> }
+
+// The limits as README.md words them.
+fn broken_inside(limits: Limits, ware: Ware) -> List<Limit> {
+  (surface, core) = (ware.surface_celsius, ware.core_celsius)
+  is_hot = surface > limits.dry_by_celsius or core > limits.dry_by_celsius
+  is_in_quartz_band = (surface >= 553.0 or core >= 553.0) and (surface <= 593.0 or core <= 593.0)
+
+  var broken = List<Limit>()
+  if is_hot and ware.moisture_percent > limits.dry_percent { broken.push(:steam) }
+  if surface - core > limits.heating_spread { broken.push(:heating_shock) }
+  if core - surface > limits.cooling_spread { broken.push(:cooling_shock) }
+  if is_in_quartz_band and (surface - core).abs() > limits.quartz_spread {
+    broken.push(:quartz_shock)
+  }
+
+  if surface > limits.peak_celsius or core > limits.peak_celsius { broken.push(:too_hot) }
+  if ware.firing_minutes > limits.max_firing_minutes { broken.push(:too_much_firing) }
+  broken
+}
+
+fn expect_fair(report: Report, logged: Logged, exit: Snapshot) {
+  limits = logged.load.product.limits
+  var all = List<Breach>()
+  for at in logged.seconds {
+    for limit in broken_inside(limits, at.ware) { all.push(Breach { limit, at }) }
+  }
+
+  if max(exit.ware.surface_celsius, exit.ware.core_celsius) > limits.exit_celsius {
+    all.push(Breach { limit: :hot_exit, at: exit })
+  }
+
+  if exit.ware.firing_minutes < limits.min_firing_minutes {
+    all.push(Breach { limit: :too_little_firing, at: exit })
+  }
+
+  var seen = Set<Limit>(), firsts = List<Breach>()
+  for breach in all {
+    if not seen.has(breach.limit) { firsts.push(breach) }
+    seen.add(breach.limit)
+  }
+
+  cracks: List<Limit> = [:steam, :heating_shock, :cooling_shock, :quartz_shock, :hot_exit]
+  verdict = if cracks.any(limit => seen.has(limit)) {
+    Verdict.crack_risk
+  } else if seen.has(:too_hot) or seen.has(:too_much_firing) {
+    Verdict.overfired
+  } else if seen.has(:too_little_firing) {
+    Verdict.underfired
+  } else {
+    Verdict.sound
+  }
+
+  expect report.history.load == logged.load and report.history.latest == exit
+  expect report.history.entered_at == logged.seconds[0].second
+  expect report.history.breaches == firsts and report.verdict == verdict
+}
+
+const length = 3
+
+type Shift { kiln: Kiln, log: List<Logged?>, clock: Size = 0, reports: List<Report> = [] }
+
+// The model takes only the state of the ware from the kiln, and keeps its own time and places.
+fn Shift.snapshot(self, position: Size) -> Snapshot {
+  cart = @kiln.cart_at(position) else panic("the log has a cart here")
+  Snapshot { second: @clock, position, ware: cart.latest.ware }
+}
+
+fn Shift.wait(edit self, seconds: Size) {
+  var at_once = copy @kiln
+  at_once.run(seconds)
+  for _ in 0..seconds {
+    @kiln.run(1)
+    @clock += 1
+    for position in 0..length {
+      if @log[position] is none { continue }
+      snapshot = @snapshot(position)
+      if edit @log[position] is some(logged) { logged.seconds.push(snapshot) }
+    }
+  }
+
+  expect at_once == @kiln
+}
+
+fn Shift.push(edit self, load: Load?) {
+  exit: Snapshot? = if @log[length - 1] is none { none } else { @snapshot(length - 1) }
+  leaving = @log.remove(length - 1)
+  out = if load is some(entering) { @kiln.push(entering) } else { @kiln.push_gap() }
+  @log.insert(0, load.map(entering => Logged { load: entering, seconds: [@snapshot(0)] }))
+
+  expect (out is none) == (leaving is none)
+  if (out, leaving, exit) is (some(report), some(logged), some(last)) {
+    expect_fair(report, logged, last)
+    @reports.push(report)
+  }
+}
+
+// Works the steps, empties the kiln, and returns the reports.
+fn work(steps: [Step]) -> List<Report> {
+  var kiln = Kiln.new([zone(1), zone(1, 1250.0, 20_000.0), zone(1)], 20.0, 1.0)
+  kiln.run(300)
+  var shift = Shift { kiln, log: [none, none, none], clock: 300 }
+  for id, step in steps {
+    match step {
+      :push(kind) => shift.push(load_of(kind, id))
+      :gap => shift.push(none)
+      :wait(seconds) => shift.wait(seconds)
+      :stoppage => shift.wait(600)
+      :fire(is_on) => shift.kiln.set_burner(1, Burner {
+        setpoint_celsius: 1250.0,
+        max_kw: if is_on { 20_000.0 } else { 0.0 },
+      })
+      :fan(is_on) => shift.kiln.set_airflow(if is_on { 1.0 } else { 0.0 })
+    }
+  }
+
+  for _ in 0..length { shift.push(none) }
+  expect shift.reports.size == steps.count(step => step is :push(_))
+  shift.reports
+}
+
+test "each report agrees with a log of every second" (steps: Steps) { _ = work(steps) }
+
+test "the log agrees on a shift that breaks every limit, and earns every verdict" {
+  reports = work([
+    :push(:thin),
+    :push(:tough),
+    :push(:thick),
+    :gap,
+    :push(:tough),
+    :wait(100),
+    :push(:thick),
+    :stoppage,
+    :push(:tough),
+    :stoppage,
+    :gap,
+    :wait(100),
+  ])
+  expect Limit.all.all(
+    limit => reports.any(report => report.history.breaches.any(breach => breach.limit == limit))
+  )
+  expect Verdict.all.all(verdict => reports.any(report => report.verdict == verdict))
+}
