@@ -1,7 +1,8 @@
 // One cart's passage through the kiln, and the record of the limits that it broke. Only this module
 // can change a Cart, so nothing else can heat a load without judging it.
 
-import ./inputs { Load }
+import ./inputs { Limits, Load }
+import ./judging { continues, extends, is_fair, is_in_order, is_on_record, is_true_of, is_verdict }
 import ./limits { Limit, Stage, Verdict }
 import ./pool { Pool }
 import ./ware { Ware }
@@ -28,13 +29,43 @@ pub data History {
 // What a cart emerges with.
 pub data Report { verdict: Verdict, history: History }
 
-pub type Cart { pub readonly history: History }
+pub type Cart {
+  pub readonly history: History,
+  // The load as it entered, and after each second since. Only proofs see this.
+  pub readonly past: ProofOnly<List<Snapshot>>,
+}
+  // The past has every second, up to the load as it is now.
+  claim @past.size == @history.latest.second - @history.entered_at + 1 and @past.size >= 1
+  claim every age, moment in @past { moment.second == @history.entered_at + age }
+  claim identical(@past[@past.size - 1].ware, @history.latest.ware)
+
+  // **Whole history.** No limit was broken in any of those seconds without going on record.
+  claim every moment in @past {
+    is_on_record(@history.breaches, @history.load.product.limits, :inside, moment)
+  }
+
+  // **True places.** Nothing else is on record.
+  claim every breach in @history.breaches {
+    breach.limit.stage == :inside and is_true_of(breach, @history.load.product.limits, @past)
+  }
+  claim every breach in @history.breaches { breach.at.second <= @history.latest.second }
+  claim is_in_order(@history.breaches)
+
+  // The firing curve has each position that the cart has left.
+  claim @history.departures.size == @history.latest.position
+  claim every position, point in @history.departures { point.position == position }
+
+  // **Never erased.**
+  claim every method { continues(self, old self) }
 
 pub fn Cart.enter(load: Load, second: Size) -> Cart {
+  claim identical(result.history.load, load) and result.history.entered_at == second
+  claim result.history.latest.second == second and result.history.latest.position == 0
+
   latest = Snapshot { second, position: 0, ware: Ware.unfired(load) }
   var history = History { load, entered_at: second, latest }
   history.judge(:inside)
-  Cart { history }
+  Cart { history, past: proof_only([latest]) }
 }
 
 pub fn Cart.felt_by_air(self, air_celsius: F64) -> Pool {
@@ -43,17 +74,43 @@ pub fn Cart.felt_by_air(self, air_celsius: F64) -> Pool {
 
 // Passes one second, in which the load takes in `joules`.
 pub fn Cart.spend_second(edit self, joules: F64) {
+  claim @history.latest.second == old @history.latest.second + 1
+  claim @history.latest.position == old @history.latest.position
+  claim identical(@past, old @past + [@history.latest])
+
   @history.latest.second += 1
   @history.latest.ware.spend_second(@history.load, joules)
   @history.judge(:inside)
+  @past = proof_only(@past + [@history.latest])
 }
 
 pub fn Cart.move_on(edit self) {
+  claim @history.latest.second == old @history.latest.second
+  claim @history.latest.position == old @history.latest.position + 1
+  claim identical(@past, old @past)
+
   @history.departures.push(@history.latest)
   @history.latest.position += 1
 }
 
 pub fn Cart.leave(take self) -> Report {
+  claim is_fair(result, self)
+
+  // The harm: a load that's passed as sound though it was heated too fast, or fired too much or too
+  // little.
+  spec figures = (old @history).load.product.limits
+  claim if result.verdict == :sound {
+    @history.latest.ware.firing_minutes >= figures.min_firing_minutes and every moment in @past {
+      moment.ware.surface_celsius - moment.ware.core_celsius <= figures.heating_spread
+        and moment.ware.firing_minutes <= figures.max_firing_minutes
+    }
+  }
+
+  // The harm: a crack risk that was on record, and isn't the verdict.
+  claim if @history.breaches.any(breach => breach.limit.verdict == :crack_risk) {
+    result.verdict == :crack_risk
+  }
+
   var history = @history
   history.departures.push(history.latest)
   history.judge(:at_exit)
@@ -61,19 +118,50 @@ pub fn Cart.leave(take self) -> Report {
 }
 
 // Records each limit that the load is breaking now, unless it has broken that one before.
-fn History.judge(edit self, stage: Stage) {
-  for limit in Limit.all {
+inline fn History.judge(edit self, stage: Stage) {
+  record_breaches(edit @breaches, @load.product.limits, stage, @latest)
+}
+
+fn record_breaches(edit breaches: List<Breach>, figures: Limits, stage: Stage, now: Snapshot) {
+  proved require is_in_order(breaches), every breach in breaches { breach.at.second <= now.second }
+  claim extends(breaches, old breaches) and is_in_order(breaches)
+  claim is_on_record(breaches, figures, stage, now)
+  claim every i in (old breaches).size..breaches.size {
+    identical(breaches[i].at, now)
+      and breaches[i].limit.stage == stage
+      and not breaches[i].limit.is_kept(figures, now.ware)
+  }
+
+  for done, limit in Limit.all {
+    invariant extends(breaches, old breaches) and is_in_order(breaches)
+    invariant every breach in breaches { breach.at.second <= now.second }
+    invariant every i in (old breaches).size..breaches.size {
+      identical(breaches[i].at, now)
+        and breaches[i].limit.stage == stage
+        and not breaches[i].limit.is_kept(figures, now.ware)
+    }
+
+    invariant every other: Limit {
+      if Int(other) < done and other.stage == stage and not other.is_kept(figures, now.ware) {
+        any breach in breaches { breach.limit == other }
+      }
+    }
+
     if limit.stage == stage
-        and not limit.is_kept(@load.product.limits, @latest.ware)
-        and not @breaches.any(breach => breach.limit == limit) {
-      @breaches.push(Breach { limit, at: @latest })
+        and not limit.is_kept(figures, now.ware)
+        and not breaches.any(breach => breach.limit == limit) {
+      breaches.push(Breach { limit, at: now })
     }
   }
 }
 
 fn verdict_of(breaches: [Breach]) -> Verdict {
+  claim is_verdict(result, breaches)
+
   var worst = Verdict.sound
-  for breach in breaches {
+  for done, breach in breaches {
+    invariant is_verdict(worst, breaches[..done])
+
     if Int(breach.limit.verdict) > Int(worst) { worst = breach.limit.verdict }
   }
 

@@ -1,6 +1,9 @@
 // A works' kiln and loads, for the tests to share.
 
+import ./air { Reading }
+import ./cart { History }
 import ./inputs { Burner, Limits, Load, Product, Zone }
+import ./tunnel { Kiln }
 
 pub fn zone(positions: Int, setpoint_celsius: F64 = 20.0, max_kw: F64 = 0.0) -> Zone {
   Zone {
@@ -33,4 +36,9 @@ pub const china = Product {
 
 pub fn basins(id: Int) -> Load {
   Load { id, product: china, dry_kg: 400.0, area_m2: 20.0, celsius: 20.0, moisture_percent: 1.0 }
+}
+
+// All that a trainer can see of a kiln, for comparing two of them.
+pub fn screens(kiln: Kiln) -> (Int, List<(Reading, History?)>) {
+  (kiln.now(), List.filled_by(kiln.length(), at => (kiln.reading_at(at), kiln.cart_at(at))))
 }

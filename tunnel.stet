@@ -1,9 +1,12 @@
 // A tunnel kiln, for a trainer in C. Carts go in at position 0 and leave from the last position,
 // and the air flows the other way.
 
+must only panic explicitly
+
 import ./air { Reading }
 import ./cart { Cart, History, Report }
 import ./inputs { Burner, Load, Refusal, Setting, Zone }
+import ./judging { continues, is_fair }
 
 // The kiln and all that's in it.
 pub type Kiln {
@@ -15,10 +18,50 @@ pub type Kiln {
   carts: List<Cart?>,
   clock: Size = 0,
 } where 1 <= readings.size == carts.size
+  claim every reading in @readings { reading.zone < @zones.size }
+
+  // Each cart knows where it is, and has lived through every second since it entered.
+  claim every position, slot in @carts { stands_at(slot, position, @clock) }
+
+  // **Order.** Only a push moves a cart.
+  claim every method except [push, push_gap, shift] {
+    @carts.size == old @carts.size
+      and every position, slot in @carts { is_same(slot, (old @carts)[position]) }
+  }
+
+spec fn stands_at(slot: Cart?, position: Int, second: Int) -> Bool {
+  if slot is some(inside) {
+    inside.history.latest.position == position and inside.history.latest.second == second
+  }
+}
+
+// Both are gaps, or both are the same cart with nothing erased.
+spec fn is_same(later: Cart?, earlier: Cart?) -> Bool {
+  match (later, earlier) {
+    (some(now), some(was)) => continues(now, was)
+    (none, none) => true
+    else => false
+  }
+}
+
+// Each cart has moved along by one position, and `out` is a fair report of the one that was last.
+spec fn is_pushed(after: [Cart?], before: [Cart?], out: Report?) -> Bool {
+  after.size == before.size >= 1
+    and (every position in 1..after.size { is_same(after[position], before[position - 1]) })
+    and match (out, before[before.size - 1]) {
+      (some(report), some(last)) => is_fair(report, last)
+      (none, none) => true
+      else => false
+    }
+}
 
 // Makes a kiln that's empty, and as cold as the hall that it stands in. The zones are in order from
 // the entrance. The fan draws the hall's air in at the exit.
 export fn Kiln.new(zones: [Zone], hall_celsius: F64, air_kg_per_second: F64) -> Kiln fails Refusal {
+  claim if succeeds {
+    result.clock == 0 and every slot in result.carts { slot is none }
+  }
+
   Setting.hall_celsius.check(hall_celsius)
   Setting.air_kg_per_second.check(air_kg_per_second)
 
@@ -42,14 +85,34 @@ export fn Kiln.new(zones: [Zone], hall_celsius: F64, air_kg_per_second: F64) -> 
 // Pushes a cart in, which moves every other cart along and takes no time. Returns the report of
 // the one that this pushes out, or none if the last position was a gap.
 export fn Kiln.push(edit self, load: Load) -> Report? fails Refusal {
+  claim if fails { identical(self, old self) }
+  claim if succeeds {
+    is_pushed(@carts, old @carts, result) and @clock == old @clock
+  }
+
+  claim if succeeds {
+    @carts[0] is some(first)
+      and identical(first.history.load, load)
+      and first.history.entered_at == @clock
+  }
+
   load.check()
   @shift(Cart.enter(load, @clock))
 }
 
 // Moves every cart along as `push` does, and leaves a gap at the entrance.
-export fn Kiln.push_gap(edit self) -> Report? { @shift(none) }
+export fn Kiln.push_gap(edit self) -> Report? {
+  claim is_pushed(@carts, old @carts, result) and @carts[0] is none and @clock == old @clock
+
+  @shift(none)
+}
 
 fn Kiln.shift(edit self, take entering: Cart?) -> Report? {
+  proved require stands_at(entering, 0, @clock)
+  claim is_pushed(@carts, old @carts, result)
+    and identical(@carts[0], entering)
+    and @clock == old @clock
+
   last = @carts.size - 1
   for position in 0..last {
     if edit @carts[position] is some(staying) { staying.move_on() }
@@ -63,15 +126,25 @@ fn Kiln.shift(edit self, take entering: Cart?) -> Report? {
 // Lets time pass with the carts standing still. A stoppage is just a long run between two pushes.
 // How the time is split between calls makes no difference.
 export fn Kiln.run(edit self, seconds: Int) fails Refusal {
+  claim fails == (seconds < 0)
+  claim if fails { identical(self, old self) } else { @clock == old @clock + seconds }
+
   if seconds < 0 { fail :negative_time }
   for _ in 0..seconds { @tick() }
 }
 
 // Passes one second, following the air from the exit to the entrance.
 fn Kiln.tick(edit self) {
+  claim @clock == old @clock + 1
+
   @clock += 1
   var arriving = air.stream(@air_kg_per_second, @hall_celsius)
   for position in reverse 0..@carts.size {
+    invariant every at, slot in @carts {
+      is_same(slot, (old @carts)[at])
+        and stands_at(slot, at, if at < position { @clock - 1 } else { @clock })
+    }
+
     edit reading = @readings[position]
     zone = @zones[reading.zone]
     if edit @carts[position] is some(standing) {
@@ -88,6 +161,8 @@ fn Kiln.tick(edit self) {
 
 // Changes the burners at each position of a zone.
 export fn Kiln.set_burner(edit self, zone: Int, burner: Burner) fails Refusal {
+  claim if fails { identical(self, old self) }
+
   if not 0 <= zone < @zones.size { fail :no_such_zone }
   burner.check()
   @zones[zone].burner = burner
@@ -95,6 +170,8 @@ export fn Kiln.set_burner(edit self, zone: Int, burner: Burner) fails Refusal {
 
 // Changes the flow of air. 0 is a fan that has stopped.
 export fn Kiln.set_airflow(edit self, kg_per_second: F64) fails Refusal {
+  claim if fails { identical(self, old self) }
+
   Setting.air_kg_per_second.check(kg_per_second)
   @air_kg_per_second = kg_per_second
 }
@@ -112,6 +189,9 @@ export fn Kiln.reading_at(self, position: Int) -> Reading fails Refusal {
 
 // Returns a copy of the history of the cart at a position, or none for a gap.
 export fn Kiln.cart_at(self, position: Int) -> History? fails Refusal {
+  claim fails == not 0 <= position < @carts.size
+  claim if succeeds { identical(result, @carts[position]?.history) }
+
   if not 0 <= position < @carts.size { fail :no_such_position }
   @carts[position]?.history
 }

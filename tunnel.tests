@@ -1,4 +1,4 @@
-import ./samples { basins, zone }
+import ./samples { basins, screens, zone }
 import ./ware { Ware }
 
 fn cold_kiln(zones: [Zone]) -> Kiln { Kiln.new(zones, 20.0, 1.0) }
@@ -49,7 +49,8 @@ test "a bad control is refused, and changes nothing" {
   expect kiln.set_burner(0, Burner { ..burner, max_kw: -1.0 }) fails :out_of_range(:max_kw)
   expect kiln.set_airflow(-1.0) fails :out_of_range(:air_kg_per_second)
   expect kiln.run(-1) fails :negative_time
-  expect kiln == before
+  expect screens(kiln) == screens(before)
+  expect kiln.zones == before.zones and kiln.air_kg_per_second == before.air_kg_per_second
 
   expect Kiln.new([zone(1)], F64.nan(), 1.0) fails :out_of_range(:hall_celsius)
   expect Kiln.new([zone(1)], 20.0, F64.nan()) fails :out_of_range(:air_kg_per_second)
@@ -105,5 +106,5 @@ test "how time is split between calls makes no difference" (first: u8, second: u
   whole.run(Int(first) + second)
   split.run(first)
   split.run(second)
-  expect split == whole and split.now() == Int(first) + second
+  expect screens(split) == screens(whole) and split.now() == Int(first) + second
 }

@@ -3,7 +3,7 @@
 import ../cart { Breach, Report, Snapshot }
 import ../inputs { Burner, Limits, Load, Product }
 import ../limits { Limit, Verdict }
-import ../samples { basins, china, zone }
+import ../samples { basins, china, screens, zone }
 import ../tunnel { Kiln }
 import ../ware { Ware }
 
@@ -115,7 +115,7 @@ fn Shift.wait(edit self, seconds: Size) {
     }
   }
 
-  expect at_once == @kiln
+  expect screens(at_once) == screens(@kiln)
 }
 
 fn Shift.push(edit self, load: Load?) {

@@ -1,0 +1,86 @@
+// What it means for a load to be judged fairly. These are the terms of the claims in cart.stet and
+// tunnel.stet, and none of this runs.
+
+import ./cart { Breach, Cart, Report, Snapshot }
+import ./inputs { Limits }
+import ./limits { Limit, Stage, Verdict }
+
+// Whichever of a stage's limits the load breaks at this moment is on record, from then or earlier.
+pub spec fn is_on_record(
+  breaches: [Breach],
+  limits: Limits,
+  stage: Stage,
+  moment: Snapshot,
+) -> Bool {
+  every limit: Limit {
+    if limit.stage == stage and not limit.is_kept(limits, moment.ware) {
+      any breach in breaches { breach.limit == limit and breach.at.second <= moment.second }
+    }
+  }
+}
+
+// The breach is of a limit that the load did break, at a moment in its past.
+pub spec fn is_true_of(breach: Breach, limits: Limits, past: [Snapshot]) -> Bool {
+  not breach.limit.is_kept(limits, breach.at.ware)
+    and any moment in past { identical(moment, breach.at) }
+}
+
+// Each limit is listed once, and the earliest comes first.
+pub spec fn is_in_order(breaches: [Breach]) -> Bool {
+  every later in 0..breaches.size {
+    every earlier in 0..later {
+      breaches[earlier].limit != breaches[later].limit
+        and breaches[earlier].at.second <= breaches[later].at.second
+    }
+  }
+}
+
+// The later list begins with the whole of the earlier one.
+pub spec fn extends<T: Exact>(later: [T], earlier: [T]) -> Bool {
+  earlier.size <= later.size and every i in 0..earlier.size { identical(later[i], earlier[i]) }
+}
+
+// It's the same cart, and it has lost nothing of its past or its record.
+pub spec fn continues(later: Cart, earlier: Cart) -> Bool {
+  identical(later.history.load, earlier.history.load)
+    and later.history.entered_at == earlier.history.entered_at
+    and extends(later.history.breaches, earlier.history.breaches)
+    and extends(later.past, earlier.past)
+}
+
+pub spec fn is_verdict(verdict: Verdict, breaches: [Breach]) -> Bool {
+  cracked = any breach in breaches {
+    breach.limit is :steam | :heating_shock | :cooling_shock | :quartz_shock | :hot_exit
+  }
+
+  overfired = any breach in breaches { breach.limit is :too_hot | :too_much_firing }
+  match verdict {
+    :crack_risk => cracked
+    :overfired => overfired and not cracked
+    :underfired => breaches.size > 0 and not overfired and not cracked
+    :sound => breaches.size == 0
+  }
+}
+
+// The report is of this cart, and has every limit that it broke, inside or at the exit, and no
+// other.
+pub spec fn is_fair(report: Report, cart: Cart) -> Bool {
+  breaches = report.history.breaches
+  limits = cart.history.load.product.limits
+  exit = cart.history.latest
+  identical(report.history.load, cart.history.load)
+    and report.history.entered_at == cart.history.entered_at
+    and identical(report.history.latest, exit)
+    and extends(breaches, cart.history.breaches)
+    and (every moment in cart.past { is_on_record(breaches, limits, :inside, moment) })
+    and is_on_record(breaches, limits, :at_exit, exit)
+    and (every breach in breaches {
+      if breach.limit.stage == :inside {
+        is_true_of(breach, limits, cart.past)
+      } else {
+        is_true_of(breach, limits, [exit])
+      }
+    })
+    and is_in_order(breaches)
+    and is_verdict(report.verdict, breaches)
+}
