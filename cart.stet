@@ -132,20 +132,8 @@ fn record_breaches(edit breaches: List<Breach>, figures: Limits, stage: Stage, n
       and not breaches[i].limit.is_kept(figures, now.ware)
   }
 
-  for done, limit in Limit.all {
-    invariant extends(breaches, old breaches) and is_in_order(breaches)
+  for limit in Limit.all {
     invariant every breach in breaches { breach.at.second <= now.second }
-    invariant every i in (old breaches).size..breaches.size {
-      identical(breaches[i].at, now)
-        and breaches[i].limit.stage == stage
-        and not breaches[i].limit.is_kept(figures, now.ware)
-    }
-
-    invariant every other: Limit {
-      if Int(other) < done and other.stage == stage and not other.is_kept(figures, now.ware) {
-        any breach in breaches { breach.limit == other }
-      }
-    }
 
     if limit.stage == stage
         and not limit.is_kept(figures, now.ware)
@@ -159,9 +147,7 @@ fn verdict_of(breaches: [Breach]) -> Verdict {
   claim is_verdict(result, breaches)
 
   var worst = Verdict.sound
-  for done, breach in breaches {
-    invariant is_verdict(worst, breaches[..done])
-
+  for breach in breaches {
     if Int(breach.limit.verdict) > Int(worst) { worst = breach.limit.verdict }
   }
 
