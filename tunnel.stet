@@ -162,6 +162,10 @@ fn Kiln.tick(edit self) {
 // Changes the burners at each position of a zone.
 export fn Kiln.set_burner(edit self, zone: Int, burner: Burner) fails Refusal {
   claim if fails { identical(self, old self) }
+  claim if succeeds { identical(@zones[zone].burner, burner) }
+  claim every other in 0..@zones.size {
+    other == zone or identical(@zones[other], (old @zones)[other])
+  }
 
   if not 0 <= zone < @zones.size { fail :no_such_zone }
   burner.check()
@@ -171,6 +175,9 @@ export fn Kiln.set_burner(edit self, zone: Int, burner: Burner) fails Refusal {
 // Changes the flow of air. 0 is a fan that has stopped.
 export fn Kiln.set_airflow(edit self, kg_per_second: F64) fails Refusal {
   claim if fails { identical(self, old self) }
+  claim if succeeds {
+    identical(self, Kiln { ..old self, air_kg_per_second: kg_per_second })
+  }
 
   Setting.air_kg_per_second.check(kg_per_second)
   @air_kg_per_second = kg_per_second
