@@ -17,3 +17,19 @@
 5. Heat comes only from the burners and from what enters the kiln, and the air carries it only
    toward the entrance.
 6. A mistyped number is refused, and leaves the kiln as it was.
+
+## Other rules
+- Time passes in whole seconds, and a push takes none. Two pushes in the same second are allowed.
+- A kiln has 1 to 1,000 positions, since the firing curves take memory as the square of that. Every
+  other setting has a wide range too, in the `Setting` table of inputs.stet. A run has no limit.
+- A product whose least firing is above its most is refused.
+- A load's id is only a label, and two loads may share one.
+- A load that's exactly at a limit keeps it.
+- All the air enters at the exit, at the hall's temperature, and leaves at the entrance. None is
+  added or drawn off on the way. With the fan stopped, no heat passes between positions.
+- Burners only heat, and need no air to do so. A zone cools by its walls and by the air.
+- The airflow doesn't change how readily a surface takes up heat, which is by convection of
+  20 W/m2 for each degree, and radiation with an emissivity of 0.5.
+- A cart's deck and furniture take up no heat.
+- Drying and firing go by the core's temperature. Ware doesn't dry at or below 30 C, and never takes
+  up water.
