@@ -23,12 +23,6 @@ pub type Kiln {
   // Each cart knows where it is, and has lived through every second since it entered.
   claim every position, slot in @carts { stands_at(slot, position, @clock) }
 
-  // **Order.** Only a push moves a cart.
-  claim every method except [push, push_gap, shift] {
-    @carts.size == old @carts.size
-      and every position, slot in @carts { is_same(slot, (old @carts)[position]) }
-  }
-
 spec fn stands_at(slot: Cart?, position: Int, second: Int) -> Bool {
   if slot is some(inside) {
     inside.history.latest.position == position and inside.history.latest.second == second
@@ -42,6 +36,13 @@ spec fn is_same(later: Cart?, earlier: Cart?) -> Bool {
     (none, none) => true
     else => false
   }
+}
+
+// **Order.** Only a push moves a cart, so each export that edits a kiln claims either this or
+// `is_pushed`, and test/hosts.sh sees that none is left out. One `claim every method` would say the
+// same, but the C header lists that form as not proved, even when it is.
+spec fn is_unmoved(after: [Cart?], before: [Cart?]) -> Bool {
+  after.size == before.size and every position, slot in after { is_same(slot, before[position]) }
 }
 
 // Each cart has moved along by one position, and `out` is a fair report of the one that was last.
@@ -126,6 +127,9 @@ fn Kiln.shift(edit self, take entering: Cart?) -> Report? {
 // Lets time pass with the carts standing still. A stoppage is just a long run between two pushes.
 // How the time is split between calls makes no difference.
 export fn Kiln.run(edit self, seconds: Int) fails Refusal {
+  // Only a push moves a cart.
+  claim is_unmoved(@carts, old @carts)
+
   claim fails == (seconds < 0)
   claim if fails { identical(self, old self) } else { @clock == old @clock + seconds }
 
@@ -135,7 +139,7 @@ export fn Kiln.run(edit self, seconds: Int) fails Refusal {
 
 // Passes one second, following the air from the exit to the entrance.
 fn Kiln.tick(edit self) {
-  claim @clock == old @clock + 1
+  claim is_unmoved(@carts, old @carts) and @clock == old @clock + 1
 
   @clock += 1
   var arriving = air.stream(@air_kg_per_second, @hall_celsius)
@@ -161,6 +165,9 @@ fn Kiln.tick(edit self) {
 
 // Changes the burners at each position of a zone.
 export fn Kiln.set_burner(edit self, zone: Int, burner: Burner) fails Refusal {
+  // Only a push moves a cart.
+  claim is_unmoved(@carts, old @carts)
+
   claim if fails { identical(self, old self) }
   claim if succeeds { identical(@zones[zone].burner, burner) }
   claim every other in 0..@zones.size {
@@ -174,6 +181,9 @@ export fn Kiln.set_burner(edit self, zone: Int, burner: Burner) fails Refusal {
 
 // Changes the flow of air. 0 is a fan that has stopped.
 export fn Kiln.set_airflow(edit self, kg_per_second: F64) fails Refusal {
+  // Only a push moves a cart.
+  claim is_unmoved(@carts, old @carts)
+
   claim if fails { identical(self, old self) }
   claim if succeeds {
     identical(self, Kiln { ..old self, air_kg_per_second: kg_per_second })

@@ -1,9 +1,27 @@
 #!/bin/sh
-# Builds the library for C, and runs the C tests and the trainer's drills. It starts in the
-# package's folder.
+# Releases the library for C, checks its header, and runs the C tests and the trainer's drills. It
+# starts in the package's folder.
 set -eu
 
-stet build --lib c tunnel.stet -o dist/c
+# A plain build would leave a header in dist/c that calls every claim unproved.
+stet release tunnel.stet --lib c --no-tests -o dist/c
+
+# The header has to agree with README.md about what's proved.
+grep -q 'Claims proved' dist/c/tunnel.h
+if grep -A3 'not proved' dist/c/tunnel.h; then exit 1; fi
+
+# Only a push moves a cart, and each call that can change a kiln has to claim its part of that.
+awk '
+  /^\/\/ - `/ { claims = claims $0 }
+  /^static inline .*\(tunnel_Kiln \*self.*;$/ {
+    calls++
+    wanted = /tunnel_Kiln_push/ ? "is_pushed(" : "`is_unmoved(@carts, old @carts)`"
+    if (!index(claims, wanted)) { print "no claim about the order of carts: " $0; failed = 1 }
+  }
+  !/^\/\// { claims = "" }
+  END { exit failed || calls < 5 }
+' dist/c/tunnel.h
+
 for program in test_tunnel trainer; do
   cc -O2 -Wall -Wextra -Werror -iquote dist/c hosts/c/$program.c dist/c/libtunnel.a -pthread \
     -o dist/$program
