@@ -2,7 +2,9 @@
 // can change a Cart, so nothing else can heat a load without judging it.
 
 import ./inputs { Limits, Load }
-import ./judging { continues, extends, is_fair, is_in_order, is_on_record, is_true_of, is_verdict }
+import ./judging {
+  continues, extends, is_fair, is_in_order, is_on_record, is_true_of, is_verdict, keeps, stage_of,
+}
 import ./limits { Limit, Stage, Verdict }
 import ./pool { Pool }
 import ./ware { Ware }
@@ -46,7 +48,7 @@ pub type Cart {
 
   // **True places.** Nothing else is on record.
   claim every breach in @history.breaches {
-    breach.limit.stage == :inside and is_true_of(breach, @history.load.product.limits, @past)
+    stage_of(breach.limit) == :inside and is_true_of(breach, @history.load.product.limits, @past)
   }
   claim every breach in @history.breaches { breach.at.second <= @history.latest.second }
   claim is_in_order(@history.breaches)
@@ -106,6 +108,17 @@ pub fn Cart.leave(take self) -> Report {
     }
   }
 
+  // The harm: a load that's passed as sound though some of it slumped, or was hot while it was wet.
+  claim if result.verdict == :sound {
+    every moment in @past {
+      every celsius in [moment.ware.surface_celsius, moment.ware.core_celsius] {
+        celsius <= figures.peak_celsius
+          and (celsius <= figures.dry_by_celsius
+            or moment.ware.moisture_percent <= figures.dry_percent)
+      }
+    }
+  }
+
   // The harm: a crack risk that was on record, and isn't the verdict.
   claim if @history.breaches.any(breach => breach.limit.verdict == :crack_risk) {
     result.verdict == :crack_risk
@@ -128,8 +141,8 @@ fn record_breaches(edit breaches: List<Breach>, figures: Limits, stage: Stage, n
   claim is_on_record(breaches, figures, stage, now)
   claim every i in (old breaches).size..breaches.size {
     identical(breaches[i].at, now)
-      and breaches[i].limit.stage == stage
-      and not breaches[i].limit.is_kept(figures, now.ware)
+      and stage_of(breaches[i].limit) == stage
+      and not keeps(now.ware, breaches[i].limit, figures)
   }
 
   for limit in Limit.all {

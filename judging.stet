@@ -1,9 +1,34 @@
-// What it means for a load to be judged fairly. These are the terms of the claims in cart.stet and
-// tunnel.stet, and none of this runs.
+// What it means for a load to be judged fairly. These are the terms of the claims in limits.stet,
+// cart.stet and tunnel.stet, and none of this runs.
 
 import ./cart { Breach, Cart, Report, Snapshot }
 import ./inputs { Limits }
 import ./limits { Limit, Stage, Verdict }
+import ./ware { Ware }
+
+// README.md's table of limits, said again without the code's helpers, constants or columns. A
+// number that's NaN keeps no limit that depends on it.
+pub spec fn keeps(ware: Ware, limit: Limit, limits: Limits) -> Bool {
+  surface = ware.surface_celsius
+  core = ware.core_celsius
+  match limit {
+    :steam => (surface <= limits.dry_by_celsius and core <= limits.dry_by_celsius)
+      or ware.moisture_percent <= limits.dry_percent
+    :heating_shock => surface - core <= limits.heating_spread
+    :cooling_shock => -(surface - core) <= limits.cooling_spread
+    :quartz_shock => (surface < 553.0 and core < 553.0)
+      or (surface > 593.0 and core > 593.0)
+      or (surface - core).abs() <= limits.quartz_spread
+    :too_hot => surface <= limits.peak_celsius and core <= limits.peak_celsius
+    :too_much_firing => ware.firing_minutes <= limits.max_firing_minutes
+    :hot_exit => surface <= limits.exit_celsius and core <= limits.exit_celsius
+    :too_little_firing => ware.firing_minutes >= limits.min_firing_minutes
+  }
+}
+
+pub spec fn stage_of(limit: Limit) -> Stage {
+  if limit is :hot_exit | :too_little_firing { :at_exit } else { :inside }
+}
 
 // Whichever of a stage's limits the load breaks at this moment is on record, from then or earlier.
 pub spec fn is_on_record(
@@ -13,7 +38,7 @@ pub spec fn is_on_record(
   moment: Snapshot,
 ) -> Bool {
   every limit: Limit {
-    if limit.stage == stage and not limit.is_kept(limits, moment.ware) {
+    if stage_of(limit) == stage and not keeps(moment.ware, limit, limits) {
       any breach in breaches { breach.limit == limit and breach.at.second <= moment.second }
     }
   }
@@ -21,7 +46,7 @@ pub spec fn is_on_record(
 
 // The breach is of a limit that the load did break, at a moment in its past.
 pub spec fn is_true_of(breach: Breach, limits: Limits, past: [Snapshot]) -> Bool {
-  not breach.limit.is_kept(limits, breach.at.ware)
+  not keeps(breach.at.ware, breach.limit, limits)
     and any moment in past { identical(moment, breach.at) }
 }
 
@@ -75,7 +100,7 @@ pub spec fn is_fair(report: Report, cart: Cart) -> Bool {
     and (every moment in cart.past { is_on_record(breaches, limits, :inside, moment) })
     and is_on_record(breaches, limits, :at_exit, exit)
     and (every breach in breaches {
-      if breach.limit.stage == :inside {
+      if stage_of(breach.limit) == :inside {
         is_true_of(breach, limits, cart.past)
       } else {
         is_true_of(breach, limits, [exit])

@@ -1,6 +1,7 @@
 // When a limit is broken, and what that means for the load.
 
 import ./inputs { Limits }
+import ./judging { keeps }
 import ./ware { Ware }
 
 // What a load is fit for, from best to worst. A load gets the worst verdict that it has earned.
@@ -33,6 +34,8 @@ export fn Verdict.label(self) -> Str { @name }
 
 // A load that's exactly at a limit keeps it.
 pub fn Limit.is_kept(self, limits: Limits, ware: Ware) -> Bool {
+  claim result == keeps(ware, self, limits)
+
   lead = ware.surface_celsius - ware.core_celsius
   hottest = max(ware.surface_celsius, ware.core_celsius)
   coldest = min(ware.surface_celsius, ware.core_celsius)
