@@ -3,6 +3,9 @@
 
 must only panic explicitly
 
+import ./accepting {
+  allows, is_valid_burner, is_valid_layout, is_valid_load, is_valid_zone, positions_in,
+}
 import ./air { Reading }
 import ./cart { Cart, History, Report }
 import ./inputs { Burner, Load, Refusal, Setting, Zone }
@@ -59,6 +62,10 @@ spec fn is_pushed(after: [Cart?], before: [Cart?], out: Report?) -> Bool {
 // Makes a kiln that's empty, and as cold as the hall that it stands in. The zones are in order from
 // the entrance. The fan draws the hall's air in at the exit.
 export fn Kiln.new(zones: [Zone], hall_celsius: F64, air_kg_per_second: F64) -> Kiln fails Refusal {
+  claim succeeds
+    == (is_valid_layout(zones)
+      and allows(:hall_celsius, hall_celsius)
+      and allows(:air_kg_per_second, air_kg_per_second))
   claim if succeeds {
     result.clock == 0 and every slot in result.carts { slot is none }
   }
@@ -68,6 +75,9 @@ export fn Kiln.new(zones: [Zone], hall_celsius: F64, air_kg_per_second: F64) -> 
 
   var readings = List<Reading>()
   for index, zone in zones {
+    invariant readings.size == positions_in(zones[..index]) <= 1000
+    invariant every done in zones[..index] { is_valid_zone(done) }
+
     zone.check()
     readings.grow_by(zone.positions, Reading {
       zone: index,
@@ -86,6 +96,7 @@ export fn Kiln.new(zones: [Zone], hall_celsius: F64, air_kg_per_second: F64) -> 
 // Pushes a cart in, which moves every other cart along and takes no time. Returns the report of
 // the one that this pushes out, or none if the last position was a gap.
 export fn Kiln.push(edit self, load: Load) -> Report? fails Refusal {
+  claim succeeds == is_valid_load(load)
   claim if fails { identical(self, old self) }
   claim if succeeds {
     is_pushed(@carts, old @carts, result) and @clock == old @clock
@@ -168,6 +179,7 @@ export fn Kiln.set_burner(edit self, zone: Int, burner: Burner) fails Refusal {
   // Only a push moves a cart.
   claim is_unmoved(@carts, old @carts)
 
+  claim succeeds == (0 <= zone < @zones.size and is_valid_burner(burner))
   claim if fails { identical(self, old self) }
   claim if succeeds { identical(@zones[zone].burner, burner) }
   claim every other in 0..@zones.size {
@@ -184,6 +196,7 @@ export fn Kiln.set_airflow(edit self, kg_per_second: F64) fails Refusal {
   // Only a push moves a cart.
   claim is_unmoved(@carts, old @carts)
 
+  claim succeeds == allows(:air_kg_per_second, kg_per_second)
   claim if fails { identical(self, old self) }
   claim if succeeds {
     identical(self, Kiln { ..old self, air_kg_per_second: kg_per_second })
@@ -201,6 +214,8 @@ export fn Kiln.now(self) -> Int { @clock }
 
 // Returns the state of the air and the burners at a position.
 export fn Kiln.reading_at(self, position: Int) -> Reading fails Refusal {
+  claim fails == not 0 <= position < @carts.size
+
   @readings.get(position) else fail :no_such_position
 }
 
