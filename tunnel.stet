@@ -59,6 +59,27 @@ spec fn is_pushed(after: [Cart?], before: [Cart?], out: Report?) -> Bool {
     }
 }
 
+// The zones, the hall and the fan are as they were, and each position is in the same zone.
+spec fn has_same_settings(later: Kiln, earlier: Kiln) -> Bool {
+  identical(later.zones, earlier.zones)
+    and identical(later.hall_celsius, earlier.hall_celsius)
+    and identical(later.air_kg_per_second, earlier.air_kg_per_second)
+    and later.readings.size == earlier.readings.size
+    and every position, reading in later.readings {
+      reading.zone == earlier.readings[position].zone
+    }
+}
+
+// Each position is in the zone that reaches it, and is as cold as the hall.
+spec fn is_laid_out(readings: [Reading], zones: [Zone], hall_celsius: F64) -> Bool {
+  readings.size == positions_in(zones) and every position, reading in readings {
+    reading.zone < zones.size
+      and positions_in(zones[..reading.zone]) <= position < positions_in(zones[..reading.zone + 1])
+      and identical(reading.air_celsius, hall_celsius)
+      and reading.burner_kw == 0.0
+  }
+}
+
 // Makes a kiln that's empty, and as cold as the hall that it stands in. The zones are in order from
 // the entrance. The fan draws the hall's air in at the exit.
 export fn Kiln.new(zones: [Zone], hall_celsius: F64, air_kg_per_second: F64) -> Kiln fails Refusal {
@@ -70,12 +91,20 @@ export fn Kiln.new(zones: [Zone], hall_celsius: F64, air_kg_per_second: F64) -> 
     result.clock == 0 and every slot in result.carts { slot is none }
   }
 
+  // It has the figures that it was given, and each zone has its own stretch of positions.
+  claim if succeeds {
+    identical(result.zones, zones)
+      and identical(result.hall_celsius, hall_celsius)
+      and identical(result.air_kg_per_second, air_kg_per_second)
+      and is_laid_out(result.readings, zones, hall_celsius)
+  }
+
   Setting.hall_celsius.check(hall_celsius)
   Setting.air_kg_per_second.check(air_kg_per_second)
 
   var readings = List<Reading>()
   for index, zone in zones {
-    invariant readings.size == positions_in(zones[..index]) <= 1000
+    invariant is_laid_out(readings, zones[..index], hall_celsius) and readings.size <= 1000
     invariant every done in zones[..index] { is_valid_zone(done) }
 
     zone.check()
@@ -98,9 +127,8 @@ export fn Kiln.new(zones: [Zone], hall_celsius: F64, air_kg_per_second: F64) -> 
 export fn Kiln.push(edit self, load: Load) -> Report? fails Refusal {
   claim succeeds == is_valid_load(load)
   claim if fails { identical(self, old self) }
-  claim if succeeds {
-    is_pushed(@carts, old @carts, result) and @clock == old @clock
-  }
+  claim if succeeds { is_pushed(@carts, old @carts, result) }
+  claim identical(self, Kiln { ..old self, carts: @carts })
 
   claim if succeeds {
     @carts[0] is some(first)
@@ -114,16 +142,16 @@ export fn Kiln.push(edit self, load: Load) -> Report? fails Refusal {
 
 // Moves every cart along as `push` does, and leaves a gap at the entrance.
 export fn Kiln.push_gap(edit self) -> Report? {
-  claim is_pushed(@carts, old @carts, result) and @carts[0] is none and @clock == old @clock
+  claim is_pushed(@carts, old @carts, result) and @carts[0] is none
+  claim identical(self, Kiln { ..old self, carts: @carts })
 
   @shift(none)
 }
 
 fn Kiln.shift(edit self, take entering: Cart?) -> Report? {
   proved require stands_at(entering, 0, @clock)
-  claim is_pushed(@carts, old @carts, result)
-    and identical(@carts[0], entering)
-    and @clock == old @clock
+  claim is_pushed(@carts, old @carts, result) and identical(@carts[0], entering)
+  claim identical(self, Kiln { ..old self, carts: @carts })
 
   last = @carts.size - 1
   for position in 0..last {
@@ -143,6 +171,7 @@ export fn Kiln.run(edit self, seconds: Int) fails Refusal {
 
   claim fails == (seconds < 0)
   claim if fails { identical(self, old self) } else { @clock == old @clock + seconds }
+  claim has_same_settings(self, old self)
 
   if seconds < 0 { fail :negative_time }
   for _ in 0..seconds { @tick() }
@@ -151,6 +180,7 @@ export fn Kiln.run(edit self, seconds: Int) fails Refusal {
 // Passes one second, following the air from the exit to the entrance.
 fn Kiln.tick(edit self) {
   claim is_unmoved(@carts, old @carts) and @clock == old @clock + 1
+  claim has_same_settings(self, old self)
 
   @clock += 1
   var arriving = air.stream(@air_kg_per_second, @hall_celsius)
@@ -181,7 +211,13 @@ export fn Kiln.set_burner(edit self, zone: Int, burner: Burner) fails Refusal {
 
   claim succeeds == (0 <= zone < @zones.size and is_valid_burner(burner))
   claim if fails { identical(self, old self) }
-  claim if succeeds { identical(@zones[zone].burner, burner) }
+
+  // Nothing changes but that zone's burners.
+  claim identical(self, Kiln { ..old self, zones: @zones }) and @zones.size == old @zones.size
+  claim if succeeds {
+    identical(@zones[zone], Zone { ..(old @zones)[zone], burner })
+  }
+
   claim every other in 0..@zones.size {
     other == zone or identical(@zones[other], (old @zones)[other])
   }
@@ -215,6 +251,7 @@ export fn Kiln.now(self) -> Int { @clock }
 // Returns the state of the air and the burners at a position.
 export fn Kiln.reading_at(self, position: Int) -> Reading fails Refusal {
   claim fails == not 0 <= position < @carts.size
+  claim if succeeds { identical(result, @readings[position]) }
 
   @readings.get(position) else fail :no_such_position
 }

@@ -108,3 +108,19 @@ test "how time is split between calls makes no difference" (first: u8, second: u
   split.run(second)
   expect screens(split) == screens(whole) and split.now() == Int(first) + second
 }
+
+test "a control changes its own setting and no other" {
+  // No figure here is the samples', so one that's reset to theirs is noticed.
+  burner = Burner { setpoint_celsius: 700.0, max_kw: 90.0 }
+  first = Zone { positions: 2, burner, lining_kj_per_degree: 45.0, loss_watts_per_degree: 31.0 }
+  second = Zone { positions: 1, burner, lining_kj_per_degree: 70.0, loss_watts_per_degree: 120.0 }
+  turned_down = Burner { setpoint_celsius: 300.0, max_kw: 60.0 }
+
+  var changed = Kiln.new([first, second], 12.0, 0.7)
+  changed.set_burner(1, turned_down)
+  changed.set_airflow(0.3)
+  var built = Kiln.new([first, Zone { ..second, burner: turned_down }], 12.0, 0.3)
+  changed.run(600)
+  built.run(600)
+  expect screens(changed) == screens(built)
+}
