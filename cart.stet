@@ -57,12 +57,25 @@ pub type Cart {
   claim @history.departures.size == @history.latest.position
   claim every position, point in @history.departures { point.position == position }
 
+  // Each point on it is the load as it really was in that second.
+  claim every point in @history.departures {
+    @history.entered_at <= point.second <= @history.latest.second
+      and identical(point.ware, @past[point.second - @history.entered_at].ware)
+  }
+
   // **Never erased.**
   claim every method { continues(self, old self) }
 
 pub fn Cart.enter(load: Load, second: Size) -> Cart {
   claim identical(result.history.load, load) and result.history.entered_at == second
   claim result.history.latest.second == second and result.history.latest.position == 0
+  claim identical(result.past, [result.history.latest])
+  claim identical(result.history.latest.ware, Ware {
+    surface_celsius: load.celsius,
+    core_celsius: load.celsius,
+    moisture_percent: load.moisture_percent,
+    firing_minutes: 0.0,
+  })
 
   latest = Snapshot { second, position: 0, ware: Ware.unfired(load) }
   var history = History { load, entered_at: second, latest }
@@ -90,6 +103,7 @@ pub fn Cart.move_on(edit self) {
   claim @history.latest.second == old @history.latest.second
   claim @history.latest.position == old @history.latest.position + 1
   claim identical(@past, old @past)
+  claim identical(@history.departures, old @history.departures + [old @history.latest])
 
   @history.departures.push(@history.latest)
   @history.latest.position += 1

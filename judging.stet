@@ -65,11 +65,12 @@ pub spec fn extends<T: Exact>(later: [T], earlier: [T]) -> Bool {
   earlier.size <= later.size and every i in 0..earlier.size { identical(later[i], earlier[i]) }
 }
 
-// It's the same cart, and it has lost nothing of its past or its record.
+// It's the same cart, and it has lost nothing of its past, its firing curve or its record.
 pub spec fn continues(later: Cart, earlier: Cart) -> Bool {
   identical(later.history.load, earlier.history.load)
     and later.history.entered_at == earlier.history.entered_at
     and extends(later.history.breaches, earlier.history.breaches)
+    and extends(later.history.departures, earlier.history.departures)
     and extends(later.past, earlier.past)
 }
 
@@ -96,6 +97,7 @@ pub spec fn is_fair(report: Report, cart: Cart) -> Bool {
   identical(report.history.load, cart.history.load)
     and report.history.entered_at == cart.history.entered_at
     and identical(report.history.latest, exit)
+    and identical(report.history.departures, cart.history.departures + [exit])
     and extends(breaches, cart.history.breaches)
     and (every moment in cart.past { is_on_record(breaches, limits, :inside, moment) })
     and is_on_record(breaches, limits, :at_exit, exit)

@@ -34,7 +34,7 @@ fn load_of(kind: Kind, id: Int) -> Load {
   Load { ..basins(id), product, dry_kg: 40.0 }
 }
 
-data Logged { load: Load, seconds: List<Snapshot> }
+data Logged { load: Load, seconds: List<Snapshot>, departures: List<Snapshot> = [] }
 
 // The limits as README.md words them.
 fn broken_inside(limits: Limits, ware: Ware) -> List<Limit> {
@@ -89,6 +89,7 @@ fn expect_fair(report: Report, logged: Logged, exit: Snapshot) {
 
   expect report.history.load == logged.load and report.history.latest == exit
   expect report.history.entered_at == logged.seconds[0].second
+  expect report.history.departures == logged.departures
   expect report.history.breaches == firsts and report.verdict == verdict
 }
 
@@ -119,6 +120,12 @@ fn Shift.wait(edit self, seconds: Size) {
 }
 
 fn Shift.push(edit self, load: Load?) {
+  for position in 0..length {
+    if @log[position] is none { continue }
+    snapshot = @snapshot(position)
+    if edit @log[position] is some(logged) { logged.departures.push(snapshot) }
+  }
+
   exit: Snapshot? = if @log[length - 1] is none { none } else { @snapshot(length - 1) }
   leaving = @log.remove(length - 1)
   out = if load is some(entering) { @kiln.push(entering) } else { @kiln.push_gap() }
