@@ -33,3 +33,5 @@
 - A cart's deck and furniture take up no heat.
 - Drying and firing go by the core's temperature. Ware doesn't dry at or below 30 C, and never takes
   up water.
+- Drying speeds up as water's vapor pressure does. Against its speed at 100 C, it's 0.207 times as
+  fast at 60 C, and 4.72 times at 150 C.
