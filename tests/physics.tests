@@ -1,8 +1,10 @@
 // Checks of the whole kiln's heat, through the calls that a trainer has.
 
 import random
+import ../air { Reading }
+import ../cart { History }
 import ../inputs { Burner, Load, Product, Setting, Zone }
-import ../samples { basins, china, zone }
+import ../samples { basins, china, screens, zone }
 import ../tunnel { Kiln }
 
 // The heat that a kiln of sample zones holds above 0 C, less what its water will take to evaporate.
@@ -130,6 +132,7 @@ test "at the ends of every range, nothing overshoots, gets wetter or is unfired"
       kiln.run(1)
       for position in 0..3 {
         expect low - margin <= kiln.reading_at(position).air_celsius <= high + margin
+        expect 0.0 <= kiln.reading_at(position).burner_kw <= zones[position].burner.max_kw
         was = before.cart_at(position)?.latest.ware else continue
         ware = kiln.cart_at(position)?.latest.ware else panic("carts don't move in a run")
         expect low - margin <= ware.surface_celsius <= high + margin
@@ -137,6 +140,53 @@ test "at the ends of every range, nothing overshoots, gets wetter or is unfired"
         expect 0.0 <= ware.moisture_percent <= was.moisture_percent
         expect was.firing_minutes <= ware.firing_minutes < F64.infinity()
       }
+    }
+  }
+}
+
+// Works two kilns that differ only in their middle zone and its load, and returns their screens.
+fn twins(seed: u32, kg_per_second: F64) -> List<List<(Reading, History?)>> {
+  var rng = random.new(seed)
+  (first, last) = (wild_zone(edit rng), wild_zone(edit rng))
+  (ahead, behind) = (wild_load(edit rng), wild_load(edit rng))
+  hall = pick(edit rng, :hall_celsius)
+
+  var seen = List<List<(Reading, History?)>>()
+  for _ in 0..2 {
+    var kiln = Kiln.new([first, wild_zone(edit rng), last], hall, kg_per_second)
+    for load in [ahead, wild_load(edit rng), behind] { _ = kiln.push(load) }
+    kiln.run(30)
+    seen.push(screens(kiln).1)
+  }
+
+  seen
+}
+
+test "nothing at a position is felt nearer the exit" (seed: u32, fan: u8) {
+  seen = twins(seed, F64(fan) / 10.0)
+  expect seen[0][2] == seen[1][2]
+}
+
+test "with the fan stopped, nothing at a position is felt at any other" (seed: u32) {
+  seen = twins(seed, 0.0)
+  expect seen[0][0] == seen[1][0] and seen[0][2] == seen[1][2]
+}
+
+test "with the burners off, nothing gets hotter than what came in" (seed: u32) {
+  var rng = random.new(seed)
+  off = Burner { setpoint_celsius: 2000.0, max_kw: 0.0 }
+  zones = List.filled_by(3, _ => Zone { ..wild_zone(edit rng), burner: off })
+  var hottest = pick(edit rng, :hall_celsius)
+  var kiln = Kiln.new(zones, hottest, pick(edit rng, :air_kg_per_second))
+  for _ in 0..4 {
+    load = wild_load(edit rng)
+    hottest = max(hottest, load.celsius)
+    _ = kiln.push(load)
+    kiln.run(20)
+    for (reading, cart) in screens(kiln).1 {
+      expect reading.burner_kw == 0.0 and reading.air_celsius <= hottest + 1e-6
+      ware = cart?.latest.ware else continue
+      expect max(ware.surface_celsius, ware.core_celsius) <= hottest + 1e-6
     }
   }
 }
