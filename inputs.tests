@@ -57,3 +57,32 @@ test "a refusal names the limit that's wrong" {
 }
 
 expect Refusal.out_of_range(:dry_kg).message() == "dry_kg must be from 0.001 to 1000000"
+
+test Refusal.message {
+  :firing_limits_crossed => "min_firing_minutes must not be above max_firing_minutes"
+  :no_such_position      => "the kiln has no such position"
+  :no_such_zone          => "the kiln has no such zone"
+  :negative_time         => "time can't run backward"
+}
+
+// The claims take the ranges from the table, so this says what the ranges are for.
+test "a range takes a real works' figure, and refuses a slipped sign or extra digits" {
+  setting = each(Setting.all)
+  (real, typo) = match setting {
+    :positions => (120.0, 1200.0)
+    :hall_celsius => (-10.0, 200.0)
+    :air_kg_per_second => (8.0, 2500.0)
+    :setpoint_celsius | :peak_celsius | :maturing_celsius => (1400.0, 12_000.0)
+    :dry_by_celsius | :exit_celsius | :celsius => (250.0, 2500.0)
+    :dry_percent | :moisture_percent => (18.0, 180.0)
+    :heating_spread | :cooling_spread | :quartz_spread => (150.0, 6000.0)
+    :min_firing_minutes | :max_firing_minutes => (600.0, 1e10)
+    :max_kw | :lining_kj_per_degree | :loss_watts_per_degree => (3000.0, 1e7)
+    :drying_minutes | :dry_kg | :area_m2 => (2000.0, 1e7)
+    :wall_mm | :conductivity | :doubling_degrees => (20.0, 2000.0)
+    :specific_heat => (850.0, 1e6)
+  }
+
+  expect setting.check(real) succeeds
+  expect setting.check(each(typo, -100.0)) fails :out_of_range(_)
+}

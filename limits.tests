@@ -68,3 +68,12 @@ test "steam and hot_exit each go by their own temperature" {
   expect Limit.all.filter(limit => not limit.is_kept(steamy, ware)) == [:steam]
   expect Limit.all.filter(limit => not limit.is_kept(tender, ware)) == [:hot_exit]
 }
+
+test "each label is the name in README.md" {
+  expect Verdict.all.map(verdict => "{verdict.label()}").join(" ")
+    == "sound underfired overfired crack_risk"
+  expect Limit.all.map(limit => "{limit.label()}") == [
+    "steam", "heating_shock", "cooling_shock", "quartz_shock",
+    "too_hot", "too_much_firing", "hot_exit", "too_little_firing",
+  ]
+}

@@ -91,6 +91,8 @@ export fn Kiln.new(zones: [Zone], hall_celsius: F64, air_kg_per_second: F64) -> 
     result.clock == 0 and every slot in result.carts { slot is none }
   }
 
+  claim if succeeds { result.now() == 0 and result.length() == positions_in(zones) }
+
   // It has the figures that it was given, and each zone has its own stretch of positions.
   claim if succeeds {
     identical(result.zones, zones)
@@ -171,6 +173,7 @@ export fn Kiln.run(edit self, seconds: Int) fails Refusal {
 
   claim fails == (seconds < 0)
   claim if fails { identical(self, old self) } else { @clock == old @clock + seconds }
+  claim if succeeds { @now() == (old self).now() + seconds }
   claim has_same_settings(self, old self)
 
   if seconds < 0 { fail :negative_time }
