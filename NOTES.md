@@ -14,7 +14,7 @@
 3. A crack risk once recorded is never erased by later good firing.
 4. A report gives the place where each limit was first broken, and blames no cart for a limit that
    it kept.
-5. Heat comes only from the burners and from what enters the kiln, and the air carries it only
+5. Heat comes only from the burners, the hall and what enters the kiln, and the air carries it only
    toward the entrance.
 6. A mistyped number is refused, and leaves the kiln as it was.
 
@@ -27,6 +27,7 @@
 - A load that's exactly at a limit keeps it.
 - All the air enters at the exit, at the hall's temperature, and leaves at the entrance. None is
   added or drawn off on the way. With the fan stopped, no heat passes between positions.
+- The walls pass heat either way, so the hall warms air that a cold load has chilled below it.
 - Burners only heat, and need no air to do so. A zone cools by its walls and by the air.
 - The airflow doesn't change how readily a surface takes up heat, which is by convection of
   20 W/m2 for each degree, and radiation with an emissivity of 0.5.

@@ -80,19 +80,42 @@ at a time. A number that's out of range is refused, and `tunnel_Refusal_message`
 - A push moves every cart along by one position and reports the one that was last, and no other call
   moves a cart. So carts leave in the order they entered.
 - A load is judged against its own product's limits as it enters and after every second, including
-  stoppages, and against the last two limits as it leaves.
+  stoppages, and against the last two limits as it leaves. Each limit is broken exactly when the table
+  above says.
 - A report lists each limit that was broken, once, with the second and the position at which it was
   first broken, earliest first. It lists no others, and its verdict is the worst of them.
-- Nothing recorded is ever erased or changed, and a recorded crack risk is always the verdict.
-- A refused call changes nothing.
+- A load starts at the temperature and moisture that it was given, and its firing curve has it as it
+  left each position.
+- No breach or point of a curve is ever erased or changed, and a recorded crack risk is always the
+  verdict.
+- A call is refused exactly when a number is outside its range, the firing limits are crossed, the
+  zone or position doesn't exist, or the time is negative. A refused call changes nothing.
+- A new kiln has the zones, hall and airflow that it was given. `set_burner` changes only that zone's
+  burners, `set_airflow` only the fan, and a push only the carts. `run` changes no setting, and moves
+  the clock on by just the seconds that it's given.
+
+The proofs stop at the physics. They show that a load is judged rightly on the temperatures, water and
+firing that the model gives it, and say nothing of whether those are right. They take the ranges from
+the `Setting` table in inputs.stet. They're about the Stet source, and hold while the C caller keeps
+to the duties at the top of tunnel.h.
+
+The header from `stet release` lists the claims on each call as proved. `stet build` skips the proofs,
+so its header calls them all unproved.
 
 ## What's only tested
 
-- The conditions in the table above. The proofs take them as the code has them, apart from showing
-  that a sound load kept its heating spread and both firing limits.
-- The temperatures, drying and firing. Tests compare them with textbook answers and with a finer
-  solution, check that energy balances, and try the ends of every range. They haven't been compared
-  with a real kiln.
-- The values in the firing curve, which numbers are refused, and the C programs.
+- The temperatures, drying and firing, and that each goes by the load's own product. Tests compare
+  them with textbook answers for two products, with the steam tables, and with a finer solution for
+  generated kilns and loads. They also try the ends of every range. None of it has been compared with
+  a real kiln.
+- That energy balances, that burners stay within their power, and that the air carries heat only
+  toward the entrance.
+- That it makes no difference how time is split between calls to `run`.
+- The order of limits that are broken in the same second.
+- That the ranges are sensible, which reason a refusal gives, and the messages and labels.
+- The C programs.
 
-The clock's overflow, after two billion years, is checked at run time.
+## What's checked at run time
+
+The overflow of the clocks, after two billion years, and of a cart's position. Either would stop the
+call, and so would running out of memory.
