@@ -86,3 +86,8 @@ test "a range takes a real works' figure, and refuses a slipped sign or extra di
   expect setting.check(real) succeeds
   expect setting.check(each(typo, -100.0)) fails :out_of_range(_)
 }
+
+test "only a temperature may be negative" {
+  setting = each(Setting.all)
+  if not setting.name.ends_with("celsius") { expect setting.check(-1e-9) fails :out_of_range(_) }
+}
