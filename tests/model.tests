@@ -9,18 +9,13 @@ import ../tunnel { Kiln }
 const steps_per_second = 10
 const step_seconds = 0.1
 
-data Body {
-  load: Load,
-  surface: F64,
-  core: F64,
-  moisture: F64,
-  firing: F64 = 0.0,
-  // How fast evaporation is cooling the core, in degrees a second.
-  chill: F64 = 0.0,
-}
-
+data Body { load: Load, surface: F64, core: F64, moisture: F64, firing: F64 = 0.0 }
 data Place { zone: Zone, air: F64, burner_kw: F64 = 0.0, body: Body? = none }
 type Model { places: List<Place>, hall: F64, fan: F64 }
+
+fn Body.of(load: Load) -> Body {
+  Body { load, surface: load.celsius, core: load.celsius, moisture: load.moisture_percent }
+}
 
 // Takes one step in air of this temperature, and returns the watts that it took from the air.
 fn Body.step(edit self, air: F64) -> F64 {
@@ -40,7 +35,6 @@ fn Body.step(edit self, air: F64) -> F64 {
   joules_per_degree = 0.5 * @load.dry_kg * product.specific_heat
   @surface += step_seconds * (to_surface - to_core) / joules_per_degree
   @core += (step_seconds * to_core - evaporation_joules) / joules_per_degree
-  @chill = evaporation_joules / joules_per_degree / step_seconds
   to_surface
 }
 
@@ -62,12 +56,7 @@ fn Model.step(edit self) {
 
 fn Model.push(edit self, load: Load?) {
   for position in reverse 1..@places.size { @places[position].body = @places[position - 1].body }
-  @places[0].body = load.map(entering => Body {
-    load: entering,
-    surface: entering.celsius,
-    core: entering.celsius,
-    moisture: entering.moisture_percent,
-  })
+  @places[0].body = load.map(entering => Body.of(entering))
 }
 
 fn between(edit rng: random.Rng, low: F64, high: F64) -> F64 { low + (high - low) * rng.float() }
@@ -118,9 +107,7 @@ fn expect_agreement(kiln: Kiln, model: Model) {
     expect cart?.load == place.body?.load
     if (cart?.latest.ware, place.body) is (some(ware), some(body)) {
       expect ware.surface_celsius.is_near(body.surface, 1.0)
-
-      // The kiln takes a whole second's evaporation last, and so reads that much cooler.
-      expect ware.core_celsius.is_near(body.core, 1.0 + body.chill)
+      expect ware.core_celsius.is_near(body.core, 1.0)
       expect ware.moisture_percent.is_near(body.moisture, 0.03)
       expect (ware.firing_minutes / body.firing).is_near(1.0, 0.03)
     }
@@ -180,3 +167,35 @@ test "they agree when a burner reaches its setpoint in a run's last second" {
 }
 
 test "they agree when evaporation cools a core by a degree a second" { work_both(1247279779) }
+
+// A crack risk goes by the spread, which in thin ware is so small that a degree is a large error.
+test "thin, wet ware has the spread that the equations give it" (seed: u32) {
+  var rng = random.new(seed)
+  drawn = some_load(edit rng)
+  wall_mm = between(edit rng, 2.0, 8.0)
+  load = Load {
+    ..drawn,
+    product: Product { ..drawn.product, wall_mm, drying_minutes: between(edit rng, 1.0, 30.0) },
+    dry_kg: drawn.area_m2 * wall_mm,
+    moisture_percent: between(edit rng, 0.0, 20.0),
+  }
+
+  air = between(edit rng, 150.0, 400.0)
+  burner = Burner { setpoint_celsius: air, max_kw: 1e6 }
+  var kiln = Kiln.new([Zone { ..some_zone(edit rng, 1), burner }], 20.0, 0.0)
+  kiln.run(1)
+  _ = kiln.push(load)
+
+  var body = Body.of(load), widest = 0.0, truly_widest = 0.0
+  for _ in 0..300 {
+    kiln.run(1)
+    ware = kiln.cart_at(0)?.latest.ware else panic("it was pushed in")
+    widest = max(widest, ware.surface_celsius - ware.core_celsius)
+    for _ in 0..steps_per_second {
+      _ = body.step(air)
+      truly_widest = max(truly_widest, body.surface - body.core)
+    }
+  }
+
+  expect (widest / truly_widest).is_near(1.0, 0.05)
+}
