@@ -43,13 +43,19 @@ pub fn Ware.felt_by_air(self, load: Load, air_celsius: F64) -> Pool {
   air = air_celsius + zero_celsius_in_kelvin
   surface = @surface_celsius + zero_celsius_in_kelvin
   per_m2 = convection + radiation * (air * air + surface * surface) * (air + surface)
-  @felt_at_surface(load).behind(per_m2 * load.area_m2)
+
+  // `spend_second` dries it before any heat comes in.
+  var dried = self
+  dried.dry(load)
+  dried.felt_at_surface(load).behind(per_m2 * load.area_m2)
 }
 
 // Passes one second, in which the surface takes in `joules`, or gives them up if they're negative.
 pub fn Ware.spend_second(edit self, load: Load, joules: F64) {
-  @conduct(load, joules)
+  // Drying comes first, so that the wall can make up the heat that it takes. Otherwise the core
+  // would end each second too cool, and a thin wall would be judged on a spread that it never had.
   @dry(load)
+  @conduct(load, joules)
   @mature(load.product)
 }
 

@@ -161,7 +161,7 @@ test "drying has the speeds that NOTES.md gives" {
 
 test "the core gives up the heat of evaporation, by its own specific heat" {
   var ware = ware_at(150.0, 150.0)
-  ware.spend_second(sinks, 0.0)
+  ware.dry(sinks)
   kg = 250.0 * (3.0 - ware.moisture_percent) / 100.0
   expect kg > 0.0 and ware.surface_celsius == 150.0
   expect ware.core_celsius.is_near(150.0 - kg * 2.26e6 / (125.0 * 800.0), 1e-9)
