@@ -46,3 +46,14 @@ test "drying isn't blamed for a spread that the wall never had" {
   expect broken(kept, 300.0, slowness) == []
   expect broken(exceeded, 300.0, slowness) == [:heating_shock]
 }
+
+test "a load that crosses the whole quartz band within a second is still judged there" {
+  load = thin(1.0, 0.0, 15.0, Limits { ..lenient, quartz_spread: 10.0 })
+  expect broken(load, 1105.0, each(100, 1)) == [:quartz_shock]
+}
+
+test "a load that gets hot and then dries within a second is still judged for steam" {
+  // It has 0.9% of water as it passes 200 C.
+  load = thin(1.0, 1.0, 0.1, Limits { ..lenient, dry_percent: 0.7 })
+  expect broken(load, 1200.0, each(100, 1)) == [:steam]
+}
