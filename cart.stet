@@ -3,7 +3,8 @@
 
 import ./inputs { Limits, Load }
 import ./judging {
-  continues, extends, is_fair, is_in_order, is_on_record, is_true_of, is_verdict, keeps, stage_of,
+  continues, extends, is_fair, is_in_order, is_on_record, is_true_of, is_verdict, keeps,
+  lies_between, stage_of,
 }
 import ./limits { Limit, Stage, Verdict }
 import ./pool { Pool }
@@ -129,6 +130,17 @@ pub fn Cart.leave(take self) -> Report {
         celsius <= figures.peak_celsius
           and (celsius <= figures.dry_by_celsius
             or moment.ware.moisture_percent <= figures.dry_percent)
+      }
+    }
+  }
+
+  // The harm: a limit that's broken on the way from one second to the next, and never reported.
+  claim every age in 1..@past.size {
+    every passing: Ware, limit: Limit {
+      if lies_between(passing, @past[age - 1].ware, @past[age].ware)
+          and stage_of(limit) == :inside
+          and not keeps(passing, limit, figures) {
+        result.history.breaches.any(breach => breach.limit == limit)
       }
     }
   }

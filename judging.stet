@@ -26,6 +26,22 @@ pub spec fn keeps(ware: Ware, limit: Limit, limits: Limits) -> Bool {
   }
 }
 
+// A state that a load may have passed through on its way from `before` to `after`: each of its
+// figures, and its spread, is between the two.
+pub spec fn lies_between(passing: Ware, before: Ware, after: Ware) -> Bool {
+  is_between(passing.surface_celsius, before.surface_celsius, after.surface_celsius)
+    and is_between(passing.core_celsius, before.core_celsius, after.core_celsius)
+    and is_between(passing.moisture_percent, before.moisture_percent, after.moisture_percent)
+    and is_between(passing.firing_minutes, before.firing_minutes, after.firing_minutes)
+    and is_between(lead_of(passing), lead_of(before), lead_of(after))
+}
+
+spec fn is_between(value: F64, one: F64, other: F64) -> Bool {
+  one <= value <= other or other <= value <= one
+}
+
+spec fn lead_of(ware: Ware) -> F64 { ware.surface_celsius - ware.core_celsius }
+
 pub spec fn stage_of(limit: Limit) -> Stage {
   if limit is :hot_exit | :too_little_firing { :at_exit } else { :inside }
 }
