@@ -13,7 +13,7 @@
    including stoppages.
 3. A crack risk once recorded is never erased by later good firing.
 4. A report gives the place where each limit was first broken, and blames no cart for a limit that
-   it kept.
+   it kept. Where the two ends of a second leave that in doubt, the limit counts as broken.
 5. Heat comes only from the burners, the hall and what enters the kiln, and the air carries it only
    toward the entrance.
 6. A mistyped number is refused, and leaves the kiln as it was.

@@ -73,15 +73,21 @@ at a time. A number that's out of range is refused, and `tunnel_Refusal_message`
 | `hot_exit` | It leaves with surface or core above `exit_celsius` | `crack_risk` |
 | `too_little_firing` | It leaves with firing below `min_firing_minutes` | `underfired` |
 
+A second is judged on the worst of its two ends. So a load breaks `steam` if it begins a second wet and
+ends it hot. It breaks `quartz_shock` if it's in the band or crosses it during a second, and its spread
+is too wide at either end. A breach shows the load at the end of that second.
+
 `crack_risk` outranks `overfired`, which outranks `underfired`. A load that broke nothing is `sound`.
 
 ## What's proved
 
 - A push moves every cart along by one position and reports the one that was last, and no other call
   moves a cart. So carts leave in the order they entered.
-- A load is judged against its own product's limits as it enters and after every second, including
+- A load is judged against its own product's limits as it enters and through every second, including
   stoppages, and against the last two limits as it leaves. Each limit is broken exactly when the table
-  above says.
+  and the rule below it say.
+- A load can't step over a limit between one second and the next. If any state between the two breaks
+  a limit, the report lists it.
 - A report lists each limit that was broken, once, with the second and the position at which it was
   first broken, earliest first. It lists no others, and its verdict is the worst of them.
 - A load starts at the temperature and moisture that it was given, and its firing curve has it as it

@@ -4,7 +4,7 @@
 import ./inputs { Limits, Load }
 import ./judging {
   continues, extends, is_fair, is_in_order, is_on_record, is_true_of, is_verdict, keeps,
-  lies_between, stage_of,
+  keeps_through, lies_between, stage_of, ware_before,
 }
 import ./limits { Limit, Stage, Verdict }
 import ./pool { Pool }
@@ -13,7 +13,8 @@ import ./ware { Ware }
 // A load at one place and time. `second` is the kiln's clock.
 pub data Snapshot { second: Size, position: Size, ware: Ware }
 
-// The first time that a load broke a limit.
+// The first time that a load broke a limit. `at` is the load at the end of that second, when it may
+// have dried or left the quartz band already.
 pub data Breach { limit: Limit, at: Snapshot }
 
 // All that has happened to a cart so far.
@@ -43,8 +44,14 @@ pub type Cart {
   claim identical(@past[@past.size - 1].ware, @history.latest.ware)
 
   // **Whole history.** No limit was broken in any of those seconds without going on record.
-  claim every moment in @past {
-    is_on_record(@history.breaches, @history.load.product.limits, :inside, moment)
+  claim every age, moment in @past {
+    is_on_record(
+      @history.breaches,
+      @history.load.product.limits,
+      :inside,
+      ware_before(@past, age),
+      moment,
+    )
   }
 
   // **True places.** Nothing else is on record.
@@ -80,7 +87,7 @@ pub fn Cart.enter(load: Load, second: Size) -> Cart {
 
   latest = Snapshot { second, position: 0, ware: Ware.unfired(load) }
   var history = History { load, entered_at: second, latest }
-  history.judge(:inside)
+  history.judge(:inside, latest.ware)
   Cart { history, past: proof_only([latest]) }
 }
 
@@ -94,9 +101,10 @@ pub fn Cart.spend_second(edit self, joules: F64) {
   claim @history.latest.position == old @history.latest.position
   claim identical(@past, old @past + [@history.latest])
 
+  before = @history.latest.ware
   @history.latest.second += 1
   @history.latest.ware.spend_second(@history.load, joules)
-  @history.judge(:inside)
+  @history.judge(:inside, before)
   @past = proof_only(@past + [@history.latest])
 }
 
@@ -152,30 +160,36 @@ pub fn Cart.leave(take self) -> Report {
 
   var history = @history
   history.departures.push(history.latest)
-  history.judge(:at_exit)
+  history.judge(:at_exit, history.latest.ware)
   Report { verdict: verdict_of(history.breaches), history }
 }
 
-// Records each limit that the load is breaking now, unless it has broken that one before.
-inline fn History.judge(edit self, stage: Stage) {
-  record_breaches(edit @breaches, @load.product.limits, stage, @latest)
+// Records each limit that the load has broken since it was `before`, unless it's on record already.
+inline fn History.judge(edit self, stage: Stage, before: Ware) {
+  record_breaches(edit @breaches, @load.product.limits, stage, before, @latest)
 }
 
-fn record_breaches(edit breaches: List<Breach>, figures: Limits, stage: Stage, now: Snapshot) {
+fn record_breaches(
+  edit breaches: List<Breach>,
+  figures: Limits,
+  stage: Stage,
+  before: Ware,
+  now: Snapshot,
+) {
   proved require is_in_order(breaches), every breach in breaches { breach.at.second <= now.second }
   claim extends(breaches, old breaches) and is_in_order(breaches)
-  claim is_on_record(breaches, figures, stage, now)
+  claim is_on_record(breaches, figures, stage, before, now)
   claim every i in (old breaches).size..breaches.size {
     identical(breaches[i].at, now)
       and stage_of(breaches[i].limit) == stage
-      and not keeps(now.ware, breaches[i].limit, figures)
+      and not keeps_through(before, now.ware, breaches[i].limit, figures)
   }
 
   for limit in Limit.all {
     invariant every breach in breaches { breach.at.second <= now.second }
 
     if limit.stage == stage
-        and not limit.is_kept(figures, now.ware)
+        and not limit.is_kept(figures, before, now.ware)
         and not breaches.any(breach => breach.limit == limit) {
       breaches.push(Breach { limit, at: now })
     }

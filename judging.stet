@@ -26,6 +26,34 @@ pub spec fn keeps(ware: Ware, limit: Limit, limits: Limits) -> Bool {
   }
 }
 
+// README.md's rule for a second that begins as `before` and ends as `after`. Two of the limits can
+// be kept in more than one way, and have to be kept in the same way at both ends.
+pub spec fn keeps_through(before: Ware, after: Ware, limit: Limit, limits: Limits) -> Bool {
+  keeps(before, limit, limits) and keeps(after, limit, limits) and match limit {
+    :steam => (is_at_most(before, limits.dry_by_celsius)
+        and is_at_most(after, limits.dry_by_celsius))
+      or (before.moisture_percent <= limits.dry_percent
+        and after.moisture_percent <= limits.dry_percent)
+    :quartz_shock => (is_below(before, 553.0) and is_below(after, 553.0))
+      or (is_above(before, 593.0) and is_above(after, 593.0))
+      or (lead_of(before).abs() <= limits.quartz_spread
+        and lead_of(after).abs() <= limits.quartz_spread)
+    else => true
+  }
+}
+
+spec fn is_at_most(ware: Ware, celsius: F64) -> Bool {
+  ware.surface_celsius <= celsius and ware.core_celsius <= celsius
+}
+
+spec fn is_below(ware: Ware, celsius: F64) -> Bool {
+  ware.surface_celsius < celsius and ware.core_celsius < celsius
+}
+
+spec fn is_above(ware: Ware, celsius: F64) -> Bool {
+  ware.surface_celsius > celsius and ware.core_celsius > celsius
+}
+
 // A state that a load may have passed through on its way from `before` to `after`: each of its
 // figures, and its spread, is between the two.
 pub spec fn lies_between(passing: Ware, before: Ware, after: Ware) -> Bool {
@@ -46,24 +74,31 @@ pub spec fn stage_of(limit: Limit) -> Stage {
   if limit is :hot_exit | :too_little_firing { :at_exit } else { :inside }
 }
 
-// Whichever of a stage's limits the load breaks at this moment is on record, from then or earlier.
+// The load a second before this age, or at age 0, as it entered.
+pub spec fn ware_before(past: [Snapshot], age: Int) -> Ware { past[max(age - 1, 0)].ware }
+
+// Whichever of a stage's limits the load breaks on its way from `before` to this moment is on
+// record, from then or earlier.
 pub spec fn is_on_record(
   breaches: [Breach],
   limits: Limits,
   stage: Stage,
+  before: Ware,
   moment: Snapshot,
 ) -> Bool {
   every limit: Limit {
-    if stage_of(limit) == stage and not keeps(moment.ware, limit, limits) {
+    if stage_of(limit) == stage and not keeps_through(before, moment.ware, limit, limits) {
       any breach in breaches { breach.limit == limit and breach.at.second <= moment.second }
     }
   }
 }
 
-// The breach is of a limit that the load did break, at a moment in its past.
+// The breach is of a limit that the load did break, on its way to a moment in its past.
 pub spec fn is_true_of(breach: Breach, limits: Limits, past: [Snapshot]) -> Bool {
-  not keeps(breach.at.ware, breach.limit, limits)
-    and any moment in past { identical(moment, breach.at) }
+  any age, moment in past {
+    identical(moment, breach.at)
+      and not keeps_through(ware_before(past, age), moment.ware, breach.limit, limits)
+  }
 }
 
 // Each limit is listed once, and the earliest comes first.
@@ -115,8 +150,10 @@ pub spec fn is_fair(report: Report, cart: Cart) -> Bool {
     and identical(report.history.latest, exit)
     and identical(report.history.departures, cart.history.departures + [exit])
     and extends(breaches, cart.history.breaches)
-    and (every moment in cart.past { is_on_record(breaches, limits, :inside, moment) })
-    and is_on_record(breaches, limits, :at_exit, exit)
+    and (every age, moment in cart.past {
+      is_on_record(breaches, limits, :inside, ware_before(cart.past, age), moment)
+    })
+    and is_on_record(breaches, limits, :at_exit, exit.ware, exit)
     and (every breach in breaches {
       if stage_of(breach.limit) == :inside {
         is_true_of(breach, limits, cart.past)

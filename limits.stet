@@ -1,7 +1,7 @@
 // When a limit is broken, and what that means for the load.
 
 import ./inputs { Limits }
-import ./judging { keeps }
+import ./judging { keeps_through }
 import ./ware { Ware }
 
 // What a load is fit for, from best to worst. A load gets the worst verdict that it has earned.
@@ -10,7 +10,7 @@ pub type Verdict = sound | underfired | overfired | crack_risk
 pub type Stage = inside | at_exit
 
 // The ways to spoil a load. `Limits` has the figures for each. The last two are judged as the cart
-// leaves, and the others every second.
+// leaves, and the others through every second.
 pub table Limit     | verdict: Verdict | stage: Stage {
   steam             | :crack_risk      | :inside
   heating_shock     | :crack_risk      | :inside
@@ -32,23 +32,29 @@ export fn Limit.label(self) -> Str { @name }
 // Returns the name of the case, such as "crack_risk".
 export fn Verdict.label(self) -> Str { @name }
 
-// A load that's exactly at a limit keeps it.
-pub fn Limit.is_kept(self, limits: Limits, ware: Ware) -> Bool {
-  claim result == keeps(ware, self, limits)
+// Whether a load keeps the limit on its way from `before` to `after`, which are the same for a
+// single moment. Nothing says what order its figures changed in, so each is taken at its worst. A
+// load that's exactly at a limit keeps it.
+pub fn Limit.is_kept(self, limits: Limits, before: Ware, after: Ware) -> Bool {
+  claim result == keeps_through(before, after, self, limits)
 
-  lead = ware.surface_celsius - ware.core_celsius
-  hottest = max(ware.surface_celsius, ware.core_celsius)
-  coldest = min(ware.surface_celsius, ware.core_celsius)
+  lead = max(before.lead(), after.lead())
+  lag = max(-before.lead(), -after.lead())
+  hottest = max(before.hottest(), after.hottest())
+  coldest = min(before.coldest(), after.coldest())
+  wettest = max(before.moisture_percent, after.moisture_percent)
   match self {
-    :steam => hottest <= limits.dry_by_celsius or ware.moisture_percent <= limits.dry_percent
+    :steam => hottest <= limits.dry_by_celsius or wettest <= limits.dry_percent
     :heating_shock => lead <= limits.heating_spread
-    :cooling_shock => -lead <= limits.cooling_spread
+    :cooling_shock => lag <= limits.cooling_spread
     :quartz_shock => hottest < quartz_from_celsius
       or coldest > quartz_to_celsius
-      or lead.abs() <= limits.quartz_spread
+      or max(lead, lag) <= limits.quartz_spread
     :too_hot => hottest <= limits.peak_celsius
-    :too_much_firing => ware.firing_minutes <= limits.max_firing_minutes
+    :too_much_firing =>
+      max(before.firing_minutes, after.firing_minutes) <= limits.max_firing_minutes
     :hot_exit => hottest <= limits.exit_celsius
-    :too_little_firing => ware.firing_minutes >= limits.min_firing_minutes
+    :too_little_firing =>
+      min(before.firing_minutes, after.firing_minutes) >= limits.min_firing_minutes
   }
 }

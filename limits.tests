@@ -9,7 +9,7 @@ fn broken(surface: F64, core: F64, moisture: F64, firing: F64) -> Text {
   }
 
   Limit.all
-    .filter(limit => not limit.is_kept(china.limits, ware))
+    .filter(limit => not limit.is_kept(china.limits, ware, ware))
     .map(limit => "{limit.label()}")
     .join(" ")
 }
@@ -54,6 +54,29 @@ test has_quartz_shock {
   500.0, 700.0 => true  // The band is inside the wall.
 }
 
+fn ware_of(surface_celsius: F64, core_celsius: F64, moisture_percent: F64 = 0.0) -> Ware {
+  Ware { surface_celsius, core_celsius, moisture_percent, firing_minutes: 60.0 }
+}
+
+fn broken_between(before: Ware, after: Ware) -> List<Limit> {
+  Limit.all.filter(
+    limit => limit.stage == :inside and not limit.is_kept(china.limits, before, after)
+  )
+}
+
+test broken_between {
+  ware_of(190.0, 180.0, 1.0), ware_of(200.0, 190.0)  => []
+  ware_of(190.0, 180.0, 0.2), ware_of(260.0, 250.0)  => []
+  ware_of(190.0, 180.0, 0.21), ware_of(200.1, 190.0) => [:steam]
+  ware_of(500.0, 460.0), ware_of(552.9, 510.0)       => []
+  ware_of(640.0, 600.0), ware_of(700.0, 660.0)       => []
+  ware_of(550.0, 520.0), ware_of(630.0, 600.0)       => []
+  ware_of(550.0, 550.0), ware_of(640.0, 600.0)       => [:quartz_shock]
+  ware_of(550.0, 510.0), ware_of(600.0, 600.0)       => [:quartz_shock]
+  ware_of(600.0, 600.0), ware_of(510.0, 550.0)       => [:quartz_shock]
+  ware_of(570.0, 570.0), ware_of(640.0, 600.0)       => [:quartz_shock]
+}
+
 // The sample's `dry_by_celsius` and `exit_celsius` are the same, which would hide a mix-up.
 test "steam and hot_exit each go by their own temperature" {
   ware = Ware {
@@ -65,8 +88,8 @@ test "steam and hot_exit each go by their own temperature" {
 
   steamy = Limits { ..china.limits, dry_by_celsius: 149.0 }
   tender = Limits { ..china.limits, exit_celsius: 149.0 }
-  expect Limit.all.filter(limit => not limit.is_kept(steamy, ware)) == [:steam]
-  expect Limit.all.filter(limit => not limit.is_kept(tender, ware)) == [:hot_exit]
+  expect Limit.all.filter(limit => not limit.is_kept(steamy, ware, ware)) == [:steam]
+  expect Limit.all.filter(limit => not limit.is_kept(tender, ware, ware)) == [:hot_exit]
 }
 
 test "each label is the name in README.md" {

@@ -38,6 +38,13 @@ pub fn Ware.unfired(load: Load) -> Ware {
   }
 }
 
+// Returns how far the surface is above the core.
+pub fn Ware.lead(self) -> F64 { @surface_celsius - @core_celsius }
+
+pub fn Ware.hottest(self) -> F64 { max(@surface_celsius, @core_celsius) }
+
+pub fn Ware.coldest(self) -> F64 { min(@surface_celsius, @core_celsius) }
+
 // Returns the load as the air around it feels it, for the next second.
 pub fn Ware.felt_by_air(self, load: Load, air_celsius: F64) -> Pool {
   air = air_celsius + zero_celsius_in_kelvin

@@ -36,20 +36,20 @@ fn load_of(kind: Kind, id: Int) -> Load {
 
 data Logged { load: Load, seconds: List<Snapshot>, departures: List<Snapshot> = [] }
 
-// The limits as README.md words them.
-fn broken_inside(limits: Limits, ware: Ware) -> List<Limit> {
+// The limits as README.md words them, for a second that begins as `before` and ends as `ware`.
+fn broken_inside(limits: Limits, before: Ware, ware: Ware) -> List<Limit> {
   (surface, core) = (ware.surface_celsius, ware.core_celsius)
-  is_hot = surface > limits.dry_by_celsius or core > limits.dry_by_celsius
-  is_in_quartz_band = (surface >= 553.0 or core >= 553.0) and (surface <= 593.0 or core <= 593.0)
+  wall = [before.surface_celsius, before.core_celsius, surface, core]
+  is_hot = wall.any(celsius => celsius > limits.dry_by_celsius)
+  is_in_quartz_band =
+    wall.any(celsius => celsius >= 553.0) and wall.any(celsius => celsius <= 593.0)
+  spread = max((before.surface_celsius - before.core_celsius).abs(), (surface - core).abs())
 
   var broken = List<Limit>()
-  if is_hot and ware.moisture_percent > limits.dry_percent { broken.push(:steam) }
+  if is_hot and before.moisture_percent > limits.dry_percent { broken.push(:steam) }
   if surface - core > limits.heating_spread { broken.push(:heating_shock) }
   if core - surface > limits.cooling_spread { broken.push(:cooling_shock) }
-  if is_in_quartz_band and (surface - core).abs() > limits.quartz_spread {
-    broken.push(:quartz_shock)
-  }
-
+  if is_in_quartz_band and spread > limits.quartz_spread { broken.push(:quartz_shock) }
   if surface > limits.peak_celsius or core > limits.peak_celsius { broken.push(:too_hot) }
   if ware.firing_minutes > limits.max_firing_minutes { broken.push(:too_much_firing) }
   broken
@@ -58,8 +58,9 @@ fn broken_inside(limits: Limits, ware: Ware) -> List<Limit> {
 fn expect_fair(report: Report, logged: Logged, exit: Snapshot) {
   limits = logged.load.product.limits
   var all = List<Breach>()
-  for at in logged.seconds {
-    for limit in broken_inside(limits, at.ware) { all.push(Breach { limit, at }) }
+  for age, at in logged.seconds {
+    before = logged.seconds[max(age - 1, 0)].ware
+    for limit in broken_inside(limits, before, at.ware) { all.push(Breach { limit, at }) }
   }
 
   if max(exit.ware.surface_celsius, exit.ware.core_celsius) > limits.exit_celsius {
