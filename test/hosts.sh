@@ -50,3 +50,8 @@ grep -A1 '^cart 101:' dist/stoppage.txt | grep -q 'too_much_firing at position 1
 status=0
 dist/trainer stoppage soon 2> /dev/null || status=$?
 test $status = 2
+
+# A drill whose results couldn't be written hasn't succeeded.
+status=0
+dist/trainer steady >&- 2> /dev/null || status=$?
+test $status = 1
