@@ -115,5 +115,10 @@ int main(int argc, char **argv) {
   while (id <= last_id) finish_push(kiln, push(kiln, id++), true);
 
   tunnel_drop_Kiln(kiln);
+
+  if (fflush(stdout) || ferror(stdout)) {
+    fputs("trainer: couldn't write the results\n", stderr);
+    return 1;
+  }
   return 0;
 }
