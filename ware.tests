@@ -128,7 +128,7 @@ test "the surface takes up heat by convection and radiation" {
 const massive = Load { ..sinks, dry_kg: 1e6, area_m2: 0.001 }
 
 test "firing goes by the core, and by the product's own temperature and doubling" {
-  (core, speed) = each((1040.0, 0.25), (1120.0, 1.0), (1160.0, 2.0), (1240.0, 8.0))
+  (core, speed) = each((1040.0, 0.25), (1120.0, 1.0), (1160.0, 2.0), (1240.0, 8.0), (1440.0, 256.0))
   var ware = Ware { ..ware_at(each(20.0, 1300.0), core), moisture_percent: 0.0 }
   ware.spend_second(massive, 0.0)
   expect (ware.firing_minutes * 60.0).is_near(speed, 1e-5)

@@ -43,6 +43,34 @@ test "the burners' heat is held, or leaves by the walls or the flue" (pushes: Pu
   }
 }
 
+test "a stoppage of three days heats a load to the end, in one call or in many" {
+  // The burner is too small ever to reach its setpoint, and nothing escapes.
+  sealed = Zone { ..zone(1, 2000.0, 2.0), loss_watts_per_degree: 0.0 }
+  var whole = Kiln.new([sealed], 20.0, 0.0)
+  _ = whole.push(basins(1))
+  joules = joules_held(whole) + 2000.0 * 72.0 * 3600.0
+
+  var split = copy whole
+  whole.run(72 * 3600)
+  for _ in 0..72 {
+    split.run(3600)
+    split.run(0)
+  }
+
+  expect screens(split) == screens(whole)
+  expect joules_held(whole).is_near(joules, 1.0)
+  core = whole.cart_at(0)?.latest.ware.core_celsius else panic("it was pushed in")
+  expect core.is_near(whole.reading_at(0).air_celsius, 1.0)
+}
+
+test "each of a thousand zones is held at its own setpoint" {
+  var kiln = Kiln.new(List.filled_by(1000, at => zone(1, 100.0 + F64(at), 1e6)), 20.0, 0.0)
+  kiln.run(1)
+  for at in 0..1000 {
+    expect kiln.reading_at(at).air_celsius.is_near(100.0 + F64(at), 1e-9)
+  }
+}
+
 test "a dry load agrees with the equations of heat, solved in small plain steps" {
   var kiln = Kiln.new([zone(1), zone(1, 2000.0, 1000.0)], 20.0, 1.0)
   _ = kiln.push(Load { ..basins(1), moisture_percent: 0.0 })
