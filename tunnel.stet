@@ -246,7 +246,11 @@ export fn Kiln.set_airflow(edit self, kg_per_second: F64) fails Refusal {
 }
 
 // Returns how many positions the kiln has.
-export fn Kiln.length(self) -> Int { @carts.size }
+export fn Kiln.length(self) -> Int {
+  claim result == @carts.size
+
+  @carts.size
+}
 
 // Returns the kiln's clock, which is the seconds that it has run for.
 export fn Kiln.now(self) -> Int { @clock }
