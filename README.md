@@ -86,8 +86,8 @@ is too wide at either end. A breach shows the load at the end of that second.
 - A load is judged against its own product's limits as it enters and through every second, including
   stoppages, and against the last two limits as it leaves. Each limit is broken exactly when the table
   and the rule below it say.
-- A load can't step over a limit between one second and the next. If any state between the two breaks
-  a limit, the report lists it.
+- A load can't step over a limit between one second and the next. If a state whose figures and spread
+  are all between those two breaks a limit, the report lists it.
 - A report lists each limit that was broken, once, with the second and the position at which it was
   first broken, earliest first. It lists no others, and its verdict is the worst of them.
 - A load starts at the temperature and moisture that it was given, and its firing curve has it as it
@@ -100,10 +100,11 @@ is too wide at either end. A breach shows the load at the end of that second.
   burners, `set_airflow` only the fan, and a push only the carts. `run` changes no setting, and moves
   the clock on by just the seconds that it's given.
 
-The proofs stop at the physics. They show that a load is judged rightly on the temperatures, water and
-firing that the model gives it, and say nothing of whether those are right. They take the ranges from
-the `Setting` table in inputs.stet. They're about the Stet source, and hold while the C caller keeps
-to the duties at the top of tunnel.h.
+The proofs stop at the physics. They show that a load is judged rightly on the temperatures, water
+and firing that the model gives it, and say nothing of whether those are right, or of a peak that
+comes and goes within one second. They take the ranges from the `Setting` table in inputs.stet.
+They're about the Stet source, and hold while the C caller keeps to the duties at the top of
+tunnel.h.
 
 The header from `stet release` lists the claims on each call as proved. `stet build` skips the proofs,
 so its header calls them all unproved.
@@ -112,8 +113,8 @@ so its header calls them all unproved.
 
 - The temperatures, drying and firing, and that each goes by the load's own product. Tests compare
   them with textbook answers for two products, with the steam tables, and with a finer solution for
-  generated kilns and loads. They also try the ends of every range. None of it has been compared with
-  a real kiln.
+  generated kilns and loads, thin and wet ones among them. They also try the ends of every range.
+  None of it has been compared with a real kiln.
 - That energy balances, that burners stay within their power, and that the air carries heat only
   toward the entrance.
 - That it makes no difference how time is split between calls to `run`.
@@ -124,4 +125,5 @@ so its header calls them all unproved.
 ## What's checked at run time
 
 The overflow of the clocks, after two billion years, and of a cart's position. Either would stop the
-call, and so would running out of memory.
+call, and so would running out of memory, or a limit, verdict or refusal from C that's none of its
+cases.
