@@ -79,6 +79,22 @@ is too wide at either end. A breach shows the load at the end of that second.
 
 `crack_risk` outranks `overfired`, which outranks `underfired`. A load that broke nothing is `sound`.
 
+## Limits of the model
+
+- It's a model for training, and hasn't been checked against a real kiln. Its water takes heat only to
+  evaporate, and none to warm.
+- A gap has no deck, so it takes up no heat. Four gaps spoil 13 of the sample carts, where four decks of
+  200 kg would spoil 7. To have a deck, push it in as a dry load.
+- A `dry_percent` of 0 means no water at all, and drying only approaches that. So with 0, the sample
+  basins break `steam` with 0.00000001% of water left.
+- Limits are compared exactly, with no allowance for rounding. A load that's exactly at a limit keeps
+  it, but one that stays for just its least firing may fall short by 1e-12 minutes.
+- A run has no limit on its length, and can't be interrupted. A day of the sample kiln takes about half
+  a second.
+- The step is one second. In a sudden blast of 1,200 C, the widest spread reads under 1% low for a
+  20 mm wall, 6% low for 4 mm and 20% low for 1 mm. For a hot, wet load whose drying time is only
+  seconds, it can read 30% high.
+
 ## What's proved
 
 - A push moves every cart along by one position and reports the one that was last, and no other call
