@@ -32,29 +32,44 @@ export fn Limit.label(self) -> Str { @name }
 // Returns the name of the case, such as "crack_risk".
 export fn Verdict.label(self) -> Str { @name }
 
-// Whether a load keeps the limit on its way from `before` to `after`, which are the same for a
-// single moment. Nothing says what order its figures changed in, so each is taken at its worst. A
-// load that's exactly at a limit keeps it.
+// Whether a load keeps the limit on its way from `before` to `after`. One that's exactly at a limit
+// keeps it.
 pub fn Limit.is_kept(self, limits: Limits, before: Ware, after: Ware) -> Bool {
   claim result == keeps_through(before, after, self, limits)
 
+  room = @room(limits, before, after) else return true
+  room >= 0.0
+}
+
+// Returns the room that a load has on its way from `before` to `after`, which are the same for a
+// single moment, or none if the limit doesn't apply. Nothing says what order its figures changed
+// in, so each is taken at its worst.
+pub fn Limit.room(self, limits: Limits, before: Ware, after: Ware) -> F64? {
   lead = max(before.lead(), after.lead())
   lag = max(-before.lead(), -after.lead())
   hottest = max(before.hottest(), after.hottest())
   coldest = min(before.coldest(), after.coldest())
   wettest = max(before.moisture_percent, after.moisture_percent)
   match self {
-    :steam => hottest <= limits.dry_by_celsius or wettest <= limits.dry_percent
-    :heating_shock => lead <= limits.heating_spread
-    :cooling_shock => lag <= limits.cooling_spread
-    :quartz_shock => hottest < quartz_from_celsius
-      or coldest > quartz_to_celsius
-      or max(lead, lag) <= limits.quartz_spread
-    :too_hot => hottest <= limits.peak_celsius
+    :steam if wettest <= limits.dry_percent => none
+    :steam => room_between(hottest, limits.dry_by_celsius)
+    :heating_shock => room_between(lead, limits.heating_spread)
+    :cooling_shock => room_between(lag, limits.cooling_spread)
+    :quartz_shock if hottest < quartz_from_celsius or coldest > quartz_to_celsius => none
+    :quartz_shock => room_between(max(lead, lag), limits.quartz_spread)
+    :too_hot => room_between(hottest, limits.peak_celsius)
     :too_much_firing =>
-      max(before.firing_minutes, after.firing_minutes) <= limits.max_firing_minutes
-    :hot_exit => hottest <= limits.exit_celsius
+      room_between(max(before.firing_minutes, after.firing_minutes), limits.max_firing_minutes)
+    :hot_exit => room_between(hottest, limits.exit_celsius)
     :too_little_firing =>
-      min(before.firing_minutes, after.firing_minutes) >= limits.min_firing_minutes
+      room_between(limits.min_firing_minutes, min(before.firing_minutes, after.firing_minutes))
   }
+}
+
+// Returns how far `low` is below `high`. It's never -0, which a screen would show as negative. A
+// NaN keeps no limit, so it gets the least room of all, and rooms can always be compared.
+fn room_between(low: F64, high: F64) -> F64 {
+  if low == high { return 0.0 }
+  room = high - low
+  if room.is_nan() { -F64.infinity() } else { room }
 }

@@ -77,6 +77,43 @@ test broken_between {
   ware_of(570.0, 570.0), ware_of(640.0, 600.0)       => [:quartz_shock]
 }
 
+fn room_of(limit: Limit, before: Ware, after: Ware) -> F64? {
+  room = limit.room(china.limits, before, after)
+  expect limit.room(china.limits, after, before) == room
+  room
+}
+
+test "steam has room only while the load is too wet at either end" {
+  expect room_of(:steam, ware_of(150.0, 140.0, 0.2), ware_of(260.0, 250.0)) is none
+  expect room_of(:steam, ware_of(150.0, 140.0, 0.3), ware_of(160.0, 170.0)) == 30.0
+  expect room_of(:steam, ware_of(150.0, 140.0, 0.3), ware_of(260.0, 250.0)) == -60.0
+}
+
+test "quartz_shock has room only while the wall is in the band or crosses it" {
+  expect room_of(:quartz_shock, ware_of(500.0, 460.0), ware_of(552.0, 510.0)) is none
+  expect room_of(:quartz_shock, ware_of(640.0, 594.0), ware_of(700.0, 660.0)) is none
+  expect room_of(:quartz_shock, ware_of(500.0, 480.0), ware_of(553.0, 550.0)) == 10.0
+  expect room_of(:quartz_shock, ware_of(600.0, 600.0), ware_of(510.0, 550.0)) == -10.0
+}
+
+test "the other limits always have the room of the worse end" {
+  before = ware_of(180.0, 190.0)
+  after = Ware { ..ware_of(180.0, 205.0), firing_minutes: 61.0 }
+  expect room_of(:heating_shock, before, after) == 70.0
+  expect room_of(:cooling_shock, before, after) == 45.0
+  expect room_of(:too_hot, before, after) == 1025.0
+  expect room_of(:too_much_firing, before, after) == 89.0
+  expect room_of(:hot_exit, before, after) == -5.0
+  expect room_of(:too_little_firing, before, after) == 20.0
+  expect room_of(:too_hot, before, ware_of(F64.nan(), 20.0)) == -F64.infinity()
+}
+
+test "a load that's exactly at a limit has a room of 0, and not -0" {
+  even = ware_of(20.0, 20.0)
+  room = Limit.heating_shock.room(Limits { ..china.limits, heating_spread: -0.0 }, even, even)
+  expect room?.bits() == 0
+}
+
 // The sample's `dry_by_celsius` and `exit_celsius` are the same, which would hide a mix-up.
 test "steam and hot_exit each go by their own temperature" {
   ware = Ware {
