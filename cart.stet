@@ -1,4 +1,4 @@
-// One cart's passage through the kiln, and the record of the limits that it broke. Only this module
+// One cart's passage through the kiln, and the record of its margins and breaches. Only this module
 // can change a Cart, so nothing else can heat a load without judging it.
 
 import ./inputs { Limits, Load }
@@ -17,6 +17,13 @@ pub data Snapshot { second: Size, position: Size, ware: Ware }
 // have dried or left the quartz band already.
 pub data Breach { limit: Limit, at: Snapshot }
 
+// The least room that a load has had under a limit, in minutes for the two firing limits and
+// degrees for the rest. It's negative once the limit is broken. `at` is the load at the end of the
+// first second in which it had so little.
+pub data Margin { room: F64, at: Snapshot }
+
+pub type Margins = [Margin?; 8]
+
 // All that has happened to a cart so far.
 pub data History {
   load: Load,
@@ -28,6 +35,9 @@ pub data History {
   departures: List<Snapshot> = [],
   // One for each limit that was broken, earliest first. Ties are in the order of `Limit`.
   breaches: List<Breach> = [],
+  // The margin for each limit, indexed by `Limit`. It's none until the limit has applied to the
+  // load.
+  margins: Margins = [none; 8],
 }
 
 // What a cart emerges with.
@@ -164,9 +174,26 @@ pub fn Cart.leave(take self) -> Report {
   Report { verdict: verdict_of(history.breaches), history }
 }
 
-// Records each limit that the load has broken since it was `before`, unless it's on record already.
+// Records each limit that the load has broken since it was `before`, unless it's on record already,
+// and each margin that has fallen.
 inline fn History.judge(edit self, stage: Stage, before: Ware) {
   record_breaches(edit @breaches, @load.product.limits, stage, before, @latest)
+  record_margins(edit @margins, @load.product.limits, stage, before, @latest)
+}
+
+fn record_margins(
+  edit margins: Margins,
+  figures: Limits,
+  stage: Stage,
+  before: Ware,
+  now: Snapshot,
+) {
+  for limit in Limit.all {
+    if limit.stage != stage { continue }
+    room = limit.room(figures, before, now.ware) else continue
+    if margins[Int(limit)] is some(least) and least.room <= room { continue }
+    margins[Int(limit)] = Margin { room, at: now }
+  }
 }
 
 fn record_breaches(

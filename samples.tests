@@ -38,6 +38,21 @@ pub fn basins(id: Int) -> Load {
   Load { id, product: china, dry_kg: 400.0, area_m2: 20.0, celsius: 20.0, moisture_percent: 1.0 }
 }
 
+pub fn dry_basins(id: Int) -> Load { Load { ..basins(id), moisture_percent: 0.0 } }
+
+// A kiln of one zone that loses no heat, with its fan and its burners off.
+pub fn sealed_kiln(positions: Int) -> Kiln {
+  Kiln.new([Zone { ..zone(positions), loss_watts_per_degree: 0.0 }], 20.0, 0.0)
+}
+
+// The same kiln, with burners that have taken one second to bring its air to a temperature.
+pub fn kiln_held_at(setpoint_celsius: F64, positions: Int) -> Kiln {
+  var kiln = sealed_kiln(positions)
+  kiln.set_burner(0, Burner { setpoint_celsius, max_kw: 1e6 })
+  kiln.run(1)
+  kiln
+}
+
 // All that a trainer can see of a kiln, for comparing two of them.
 pub fn screens(kiln: Kiln) -> (Int, List<(Reading, History?)>) {
   (kiln.now(), List.filled_by(kiln.length(), at => (kiln.reading_at(at), kiln.cart_at(at))))

@@ -1,6 +1,6 @@
 // Generated shifts of work, checked against a plain log of where each load was in every second.
 
-import ../cart { Breach, Report, Snapshot }
+import ../cart { Breach, History, Margin, Report, Snapshot }
 import ../inputs { Burner, Limits, Load, Product }
 import ../limits { Limit, Verdict }
 import ../samples { basins, china, screens, zone }
@@ -34,7 +34,12 @@ fn load_of(kind: Kind, id: Int) -> Load {
   Load { ..basins(id), product, dry_kg: 40.0 }
 }
 
-data Logged { load: Load, seconds: List<Snapshot>, departures: List<Snapshot> = [] }
+data Logged {
+  load: Load,
+  seconds: List<Snapshot> = [],
+  departures: List<Snapshot> = [],
+  margins: Map<Limit, Margin> = Map(),
+}
 
 // The limits as README.md words them, for a second that begins as `before` and ends as `ware`.
 fn broken_inside(limits: Limits, before: Ware, ware: Ware) -> List<Limit> {
@@ -53,6 +58,51 @@ fn broken_inside(limits: Limits, before: Ware, ware: Ware) -> List<Limit> {
   if surface > limits.peak_celsius or core > limits.peak_celsius { broken.push(:too_hot) }
   if ware.firing_minutes > limits.max_firing_minutes { broken.push(:too_much_firing) }
   broken
+}
+
+// The room under each limit that applies in such a second.
+fn rooms_inside(limits: Limits, before: Ware, ware: Ware) -> List<(Limit, F64)> {
+  wall = [before.surface_celsius, before.core_celsius, ware.surface_celsius, ware.core_celsius]
+  is_wet = [before, ware].any(end => end.moisture_percent > limits.dry_percent)
+  is_in_quartz_band =
+    wall.any(celsius => celsius >= 553.0) and wall.any(celsius => celsius <= 593.0)
+
+  var rooms = List<(Limit, F64)>()
+  for end in [before, ware] {
+    (surface, core) = (end.surface_celsius, end.core_celsius)
+    if is_wet {
+      rooms.push((:steam, limits.dry_by_celsius - max(surface, core)))
+    }
+
+    rooms.push((:heating_shock, limits.heating_spread - (surface - core)))
+    rooms.push((:cooling_shock, limits.cooling_spread - (core - surface)))
+    if is_in_quartz_band {
+      rooms.push((:quartz_shock, limits.quartz_spread - (surface - core).abs()))
+    }
+
+    rooms.push((:too_hot, limits.peak_celsius - max(surface, core)))
+    rooms.push((:too_much_firing, limits.max_firing_minutes - end.firing_minutes))
+  }
+
+  rooms
+}
+
+fn Logged.add_second(edit self, at: Snapshot) {
+  before = @seconds.last()?.ware else at.ware
+  @seconds.push(at)
+  for (limit, room) in rooms_inside(@load.product.limits, before, at.ware) {
+    if room < (@margins.get(limit)?.room else F64.infinity()) {
+      @margins[limit] = Margin { room, at }
+    }
+  }
+}
+
+fn expect_margins(history: History, margins: Map<Limit, Margin>) {
+  for limit in Limit.all {
+    expect history.margins[Int(limit)] == margins.get(limit)
+    expect (margins.get(limit) is some(margin) and margin.room < 0.0)
+      == history.breaches.any(breach => breach.limit == limit)
+  }
 }
 
 fn expect_fair(report: Report, logged: Logged, exit: Snapshot) {
@@ -92,6 +142,16 @@ fn expect_fair(report: Report, logged: Logged, exit: Snapshot) {
   expect report.history.entered_at == logged.seconds[0].second
   expect report.history.departures == logged.departures
   expect report.history.breaches == firsts and report.verdict == verdict
+
+  var margins = logged.margins
+  hottest = max(exit.ware.surface_celsius, exit.ware.core_celsius)
+  margins[:hot_exit] = Margin { room: limits.exit_celsius - hottest, at: exit }
+  margins[:too_little_firing] = Margin {
+    room: exit.ware.firing_minutes - limits.min_firing_minutes,
+    at: exit,
+  }
+
+  expect_margins(report.history, margins)
 }
 
 const length = 3
@@ -113,7 +173,7 @@ fn Shift.wait(edit self, seconds: Size) {
     for position in 0..length {
       if @log[position] is none { continue }
       snapshot = @snapshot(position)
-      if edit @log[position] is some(logged) { logged.seconds.push(snapshot) }
+      if edit @log[position] is some(logged) { logged.add_second(snapshot) }
     }
   }
 
@@ -130,7 +190,11 @@ fn Shift.push(edit self, load: Load?) {
   exit: Snapshot? = if @log[length - 1] is none { none } else { @snapshot(length - 1) }
   leaving = @log.remove(length - 1)
   out = if load is some(entering) { @kiln.push(entering) } else { @kiln.push_gap() }
-  @log.insert(0, load.map(entering => Logged { load: entering, seconds: [@snapshot(0)] }))
+  @log.insert(0, load.map(entering => Logged { load: entering }))
+  if load is not none {
+    snapshot = @snapshot(0)
+    if edit @log[0] is some(logged) { logged.add_second(snapshot) }
+  }
 
   expect (out is none) == (leaving is none)
   if (out, leaving, exit) is (some(report), some(logged), some(last)) {
@@ -155,6 +219,12 @@ fn work(steps: [Step]) -> List<Report> {
         max_kw: if is_on { 20_000.0 } else { 0.0 },
       })
       :fan(is_on) => shift.kiln.set_airflow(if is_on { 1.0 } else { 0.0 })
+    }
+
+    for position, slot in shift.log {
+      logged = slot else continue
+      cart = shift.kiln.cart_at(position) else panic("the log has a cart here")
+      expect_margins(cart, logged.margins)
     }
   }
 

@@ -1,6 +1,7 @@
 // Tests the built library through its C interface.
 #include "works.h"
 
+#include <math.h>
 #include <stdio.h>
 #include <stdlib.h>
 #include <string.h>
@@ -107,9 +108,73 @@ static void the_longest_kiln_keeps_its_order_through_a_stoppage(void) {
   tunnel_drop_Kiln(&kiln);
 }
 
+// The sample works, after carts 1 to 120 have gone in on time.
+static tunnel_Kiln settled_works(void) {
+  tunnel_Kiln kiln = kiln_of(zones, ZONE_COUNT);
+  for (int64_t id = 1; id <= 120; id++) {
+    tunnel_ReportOrNone out = push(&kiln, basins(id));
+    tunnel_drop_ReportOrNone(&out);
+    run(&kiln, PUSH_SECONDS);
+  }
+  return kiln;
+}
+
+// Pushes on, on time, until a cart that's in the kiln leaves, and returns its report.
+static tunnel_Report report_of(tunnel_Kiln *kiln, int64_t id) {
+  for (int64_t pushes = 0;; pushes++) {
+    CHECK(pushes < tunnel_Kiln_length(kiln));
+    tunnel_ReportOrNone out = push(kiln, basins(0));
+    run(kiln, PUSH_SECONDS);
+    if (out.is_some && out.value.history.load.id == id) return out.value;
+    tunnel_drop_ReportOrNone(&out);
+  }
+}
+
+// Whether the margin rounds to `room` at one decimal place, and was reached at this position.
+static bool has_margin(const tunnel_Report *report, tunnel_Limit limit, double room, int position) {
+  tunnel_MarginOrNone margin = report->history.margins.data[limit];
+  return margin.is_some && fabs(margin.value.room - room) <= 0.05 &&
+         margin.value.at.position == position;
+}
+
+static void steady_running_passes_close_to_three_limits(void) {
+  tunnel_Kiln kiln = settled_works();
+  tunnel_Report report = report_of(&kiln, 79);
+  CHECK(report.verdict == tunnel_Verdict_sound);
+  CHECK(has_margin(&report, tunnel_Limit_quartz_shock, 2.5, 28));
+  CHECK(has_margin(&report, tunnel_Limit_heating_shock, 6.4, 18));
+  CHECK(has_margin(&report, tunnel_Limit_cooling_shock, 9.3, 24));
+  tunnel_drop_Report(&report);
+  tunnel_drop_Kiln(&kiln);
+}
+
+static void margins_tell_a_bad_shock_from_a_slight_one(void) {
+  const struct {
+    int64_t id;
+    double room;
+    tunnel_Verdict verdict;
+  } carts[] = {
+      {97, -128.1, tunnel_Verdict_crack_risk},
+      {115, -0.6, tunnel_Verdict_crack_risk},
+      {116, 0.1, tunnel_Verdict_sound},
+  };
+
+  tunnel_Kiln kiln = settled_works();
+  run(&kiln, 180 * 60);
+  for (size_t i = 0; i < sizeof carts / sizeof *carts; i++) {
+    tunnel_Report report = report_of(&kiln, carts[i].id);
+    CHECK(report.verdict == carts[i].verdict);
+    CHECK(has_margin(&report, tunnel_Limit_cooling_shock, carts[i].room, 24));
+    tunnel_drop_Report(&report);
+  }
+  tunnel_drop_Kiln(&kiln);
+}
+
 int main(void) {
   neighbors_are_judged_by_their_own_limits();
   a_typing_mistake_is_refused_and_the_kiln_goes_on();
   the_longest_kiln_keeps_its_order_through_a_stoppage();
+  steady_running_passes_close_to_three_limits();
+  margins_tell_a_bad_shock_from_a_slight_one();
   return 0;
 }
