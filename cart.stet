@@ -1,6 +1,7 @@
 // One cart's passage through the kiln, and the record of its margins and breaches. Only this module
 // can change a Cart, so nothing else can heat a load without judging it.
 
+import ./alarms { Alarm, AlarmKind, Distances }
 import ./inputs { Limits, Load }
 import ./judging {
   continues, extends, is_fair, is_in_order, is_on_record, is_true_of, is_verdict, keeps,
@@ -45,6 +46,8 @@ pub data Report { verdict: Verdict, history: History }
 
 pub type Cart {
   pub readonly history: History,
+  // The alarms that it has given. They're kept out of the history, which watching mustn't change.
+  pub readonly given: List<(Limit, AlarmKind)> = [],
   // The load as it entered, and after each second since. Only proofs see this.
   pub readonly past: ProofOnly<List<Snapshot>>,
 }
@@ -127,6 +130,17 @@ pub fn Cart.move_on(edit self) {
   @history.departures.push(@history.latest)
   @history.latest.position += 1
 }
+
+// Returns the alarm that the cart is due for a limit, if there is one.
+pub fn Cart.alarm_due(self, limit: Limit, distances: Distances) -> Alarm? {
+  distance = try distances[Int(limit)]
+  margin = try @history.margins[Int(limit)]
+  kind = try alarms.kind_for(margin, distance)
+  if @given.has((limit, kind)) { return none }
+  Alarm { id: @history.load.id, position: @history.latest.position, limit, kind, margin }
+}
+
+pub fn Cart.mark_given(edit self, alarm: Alarm) { @given.push((alarm.limit, alarm.kind)) }
 
 pub fn Cart.leave(take self) -> Report {
   claim is_fair(result, self)

@@ -97,6 +97,7 @@ pub table Setting       | low: F64 | high: F64 {
   area_m2               | 0.001    | 1e6
   celsius               | -50.0    | 2000.0
   moisture_percent      | 0.0      | 100.0
+  warning_distance      | 0.0      | 1e9
 }
 
 // Why a call did nothing.
@@ -106,6 +107,7 @@ pub type Refusal =
   | no_such_position
   | no_such_zone
   | negative_time
+  | no_such_alarm
 
 // Says what was wrong, in words for a screen.
 export fn Refusal.message(self) -> Text {
@@ -115,6 +117,7 @@ export fn Refusal.message(self) -> Text {
     :no_such_position => "the kiln has no such position"
     :no_such_zone => "the kiln has no such zone"
     :negative_time => "time can't run backward"
+    :no_such_alarm => "a limit that's judged at the exit has no alarm"
   }
 }
 

@@ -58,11 +58,15 @@ test "a refusal names the limit that's wrong" {
 
 expect Refusal.out_of_range(:dry_kg).message() == "dry_kg must be from 0.001 to 1000000"
 
+expect Refusal.out_of_range(:warning_distance).message()
+  == "warning_distance must be from 0 to 1000000000"
+
 test Refusal.message {
   :firing_limits_crossed => "min_firing_minutes must not be above max_firing_minutes"
   :no_such_position      => "the kiln has no such position"
   :no_such_zone          => "the kiln has no such zone"
   :negative_time         => "time can't run backward"
+  :no_such_alarm         => "a limit that's judged at the exit has no alarm"
 }
 
 // The claims take the ranges from the table, so this says what the ranges are for.
@@ -80,6 +84,7 @@ test "a range takes a real works' figure, and refuses a slipped sign or extra di
     :max_kw | :lining_kj_per_degree | :loss_watts_per_degree => (3000.0, 1e7)
     :drying_minutes | :dry_kg | :area_m2 => (2000.0, 1e7)
     :wall_mm | :conductivity | :doubling_degrees => (20.0, 2000.0)
+    :warning_distance => (40.0, 1e10)
     :specific_heat => (850.0, 1e6)
   }
 

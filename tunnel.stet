@@ -7,9 +7,11 @@ import ./accepting {
   allows, is_valid_burner, is_valid_layout, is_valid_load, is_valid_zone, positions_in,
 }
 import ./air { Reading }
+import ./alarms { Alarm, Distances, Watch }
 import ./cart { Cart, History, Report }
 import ./inputs { Burner, Load, Refusal, Setting, Zone }
 import ./judging { continues, is_fair }
+import ./limits { Limit }
 
 // The kiln and all that's in it.
 pub type Kiln {
@@ -20,6 +22,7 @@ pub type Kiln {
   readings: List<Reading>,
   carts: List<Cart?>,
   clock: Size = 0,
+  distances: Distances = [none; 8],
 } where 1 <= readings.size == carts.size
   claim every reading in @readings { reading.zone < @zones.size }
 
@@ -180,6 +183,38 @@ export fn Kiln.run(edit self, seconds: Int) fails Refusal {
   for _ in 0..seconds { @tick() }
 }
 
+// Lets up to `seconds` pass as `run` does, but stops at the end of the first second in which an
+// alarm is due, or at once if one is due already. Gives every alarm that's due then. A cart gives
+// each kind once at most for each limit.
+export fn Kiln.watch(edit self, seconds: Int) -> Watch fails Refusal {
+  if seconds < 0 { fail :negative_time }
+
+  var passed = 0, due = @alarms_due()
+  while due.is_empty() and passed < seconds {
+    @tick()
+    passed += 1
+    due = @alarms_due()
+  }
+
+  for alarm in due {
+    if edit @carts[alarm.position] is some(giving) { giving.mark_given(alarm) }
+  }
+
+  Watch { seconds: passed, alarms: due }
+}
+
+fn Kiln.alarms_due(self) -> List<Alarm> {
+  var due = List<Alarm>()
+  for slot in @carts {
+    inside = slot else continue
+    for limit in Limit.all {
+      if inside.alarm_due(limit, @distances) is some(alarm) { due.push(alarm) }
+    }
+  }
+
+  due
+}
+
 // Passes one second, following the air from the exit to the entrance.
 fn Kiln.tick(edit self) {
   claim is_unmoved(@carts, old @carts) and @clock == old @clock + 1
@@ -243,6 +278,21 @@ export fn Kiln.set_airflow(edit self, kg_per_second: F64) fails Refusal {
 
   Setting.air_kg_per_second.check(kg_per_second)
   @air_kg_per_second = kg_per_second
+}
+
+// Turns a limit's alarm on for every cart, or changes its warning distance. That's in minutes for
+// `too_much_firing`, and degrees for the rest. The two limits that are judged at the exit have no
+// alarm.
+export fn Kiln.set_alarm(edit self, limit: Limit, distance: F64) fails Refusal {
+  if limit.stage != :inside { fail :no_such_alarm }
+  Setting.warning_distance.check(distance)
+  @distances[Int(limit)] = distance
+}
+
+// Turns a limit's alarm off. The carts remember what they've given.
+export fn Kiln.clear_alarm(edit self, limit: Limit) fails Refusal {
+  if limit.stage != :inside { fail :no_such_alarm }
+  @distances[Int(limit)] = none
 }
 
 // Returns how many positions the kiln has.

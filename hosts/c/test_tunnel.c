@@ -170,11 +170,48 @@ static void margins_tell_a_bad_shock_from_a_slight_one(void) {
   tunnel_drop_Kiln(&kiln);
 }
 
+static void hold_zone_at(tunnel_Kiln *kiln, int zone, double celsius) {
+  tunnel_Burner burner = {.setpoint_celsius = celsius, .max_kw = zones[zone].burner.max_kw};
+  CHECK(tunnel_Kiln_set_burner(kiln, zone, &burner).kind == tunnel_NothingOrRefusal_ok);
+}
+
+static void a_warning_comes_in_time_to_save_the_carts_in_the_fire(void) {
+  for (int is_heeded = 0; is_heeded <= 1; is_heeded++) {
+    tunnel_Kiln kiln = settled_works();
+    CHECK(tunnel_Kiln_set_alarm(&kiln, tunnel_Limit_too_much_firing, 40).kind ==
+          tunnel_NothingOrRefusal_ok);
+
+    tunnel_WatchOrRefusal watched = tunnel_Kiln_watch(&kiln, 180 * 60);
+    CHECK(watched.kind == tunnel_WatchOrRefusal_ok && watched.ok.alarms.size == 1);
+    int64_t passed = watched.ok.seconds;
+    CHECK(33 * 60 < passed && passed <= 34 * 60);
+    tunnel_Alarm alarm = watched.ok.alarms.data[0];
+    CHECK(alarm.id == 98 && alarm.position == 22);
+    CHECK(alarm.limit == tunnel_Limit_too_much_firing && alarm.kind == tunnel_AlarmKind_warning);
+    tunnel_drop_Watch(&watched.ok);
+
+    for (int zone = RAMP; zone <= FIRING && is_heeded; zone++) hold_zone_at(&kiln, zone, 1080);
+    run(&kiln, 180 * 60 - passed);
+    for (int zone = RAMP; zone <= FIRING; zone++) {
+      hold_zone_at(&kiln, zone, zones[zone].burner.setpoint_celsius);
+    }
+
+    for (int64_t id = 79; id <= 120; id++) {
+      tunnel_Report report = report_of(&kiln, id);
+      bool is_overfired = report.history.margins.data[tunnel_Limit_too_much_firing].value.room < 0;
+      CHECK(is_overfired == (!is_heeded && 98 <= id && id <= 101));
+      tunnel_drop_Report(&report);
+    }
+    tunnel_drop_Kiln(&kiln);
+  }
+}
+
 int main(void) {
   neighbors_are_judged_by_their_own_limits();
   a_typing_mistake_is_refused_and_the_kiln_goes_on();
   the_longest_kiln_keeps_its_order_through_a_stoppage();
   steady_running_passes_close_to_three_limits();
   margins_tell_a_bad_shock_from_a_slight_one();
+  a_warning_comes_in_time_to_save_the_carts_in_the_fire();
   return 0;
 }
