@@ -12,6 +12,7 @@ verdict, its firing curve, and the place where it first broke each limit.
     dist/trainer steady
     dist/trainer gap 4
     dist/trainer stoppage 180
+    dist/trainer alarms 180
 
 Each drill prints the kiln, and then the carts as they come out. After the three-hour stoppage:
 
@@ -19,7 +20,15 @@ Each drill prints the kiln, and then the carts as they come out. After the three
         too_much_firing at position 22 (firing), 533 minutes in: surface 1200, core 1200
         cooling_shock at position 24 (slow cooling), 660 minutes in: surface 1007, core 1078
 
-The kiln and the product are in hosts/c/works.h. They're made up, so put your own figures there.
+The `alarms` drill is that stoppage with every alarm on. It shows them as they come, in minutes and
+seconds since the carts stopped, and each cart's margins as it leaves:
+
+    alarm at 33:12: too_much_firing warning, cart 98 at position 22 (firing), margin 40.0 minutes
+    …
+        margin cooling_shock       -82.3 degrees at position 24 (slow cooling), 661 minutes in
+
+The kiln, the product and the warning distances are in hosts/c/works.h. They're made up, so put
+your own figures there.
 
 ## Call it
 

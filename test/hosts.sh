@@ -47,6 +47,22 @@ test "$(grep -c too_much_firing dist/stoppage.txt)" = 4
 grep -A1 '^cart 98:' dist/stoppage.txt | grep -q 'too_much_firing at position 22 (firing)'
 grep -A1 '^cart 101:' dist/stoppage.txt | grep -q 'too_much_firing at position 19 (firing)'
 
+# Those three drills print what they did before there were margins and alarms.
+test "$(cat dist/steady.txt dist/gap.txt dist/stoppage.txt | cksum)" = '285369310 21654'
+
+# Steady running raises no alarm, and each cart leaves with its eight margins.
+dist/trainer alarms 0 > dist/quiet.txt
+if grep '^alarm' dist/quiet.txt; then exit 1; fi
+test "$(grep -c '^    margin' dist/quiet.txt)" = 480
+grep -A8 '^cart 79:' dist/quiet.txt | grep -q 'margin quartz_shock  *2.5 degrees at position 28 '
+
+# A watched stoppage is the same stoppage, with an alarm for each limit that's broken.
+dist/trainer alarms 180 > dist/alarms.txt
+grep -v -e '^alarm' -e '^    margin' dist/alarms.txt | cmp - dist/stoppage.txt
+head -1 dist/alarms.txt | grep -q '^alarm at 33:12: too_much_firing warning, cart 98 at position 22 '
+test "$(grep -c '^alarm.* broken,' dist/alarms.txt)" = "$(grep -c '^    ' dist/stoppage.txt)"
+grep -A10 '^cart 97:' dist/alarms.txt | grep -q 'margin cooling_shock  *-128.1 degrees'
+
 status=0
 dist/trainer stoppage soon 2> /dev/null || status=$?
 test $status = 2
@@ -54,4 +70,7 @@ test $status = 2
 # A drill whose results couldn't be written hasn't succeeded.
 status=0
 dist/trainer steady >&- 2> /dev/null || status=$?
+test $status = 1
+status=0
+dist/trainer alarms 180 >&- 2> /dev/null || status=$?
 test $status = 1

@@ -1,6 +1,6 @@
 // A small trainer. It brings the kiln to steady running, upsets it, and shows what comes out.
 //
-//   trainer steady | gap POSITIONS | stoppage MINUTES
+//   trainer steady | gap POSITIONS | stoppage MINUTES | alarms MINUTES
 #include "works.h"
 
 #include <inttypes.h>
@@ -81,8 +81,92 @@ static void finish_push(tunnel_Kiln *kiln, tunnel_ReportOrNone out, bool is_show
   run(kiln, PUSH_SECONDS);
 }
 
+static const char *unit_of(tunnel_Limit limit) {
+  bool is_firing = limit == tunnel_Limit_too_much_firing || limit == tunnel_Limit_too_little_firing;
+  return is_firing ? "minutes" : "degrees";
+}
+
+static void show_margins(const tunnel_Kiln *kiln, const tunnel_History *history) {
+  size_t count = sizeof history->margins.data / sizeof *history->margins.data;
+  for (tunnel_Limit limit = 0; limit < count; limit++) {
+    tunnel_Str label = tunnel_Limit_label(limit);
+    printf("    margin %-17.*s ", (int)label.size, label.data);
+    if (!history->margins.data[limit].is_some) {
+      puts("   none");
+      continue;
+    }
+
+    tunnel_Margin margin = history->margins.data[limit].value;
+    printf("%7.1f %s at position %" PRId64 " (%s), %" PRId64 " minutes in\n", margin.room,
+           unit_of(limit), margin.at.position, zone_names[reading_at(kiln, margin.at.position).zone],
+           (margin.at.second - history->entered_at) / 60);
+  }
+}
+
+// Shows an alarm, with the minutes and seconds since the kiln's clock was at `start`.
+static void show_alarm(const tunnel_Kiln *kiln, const tunnel_Alarm *alarm, int64_t start) {
+  int64_t seconds = tunnel_Kiln_now(kiln) - start;
+  tunnel_Str kind = tunnel_AlarmKind_label(alarm->kind), limit = tunnel_Limit_label(alarm->limit);
+  printf("alarm at %" PRId64 ":%02" PRId64 ": %.*s %.*s, cart %" PRId64 " at position %" PRId64
+         " (%s), margin %.1f %s\n",
+         seconds / 60, seconds % 60, (int)limit.size, limit.data, (int)kind.size, kind.data,
+         alarm->id, alarm->position, zone_names[reading_at(kiln, alarm->position).zone],
+         alarm->margin.room, unit_of(alarm->limit));
+}
+
+// Lets all of the seconds pass, and shows each alarm as it comes.
+static void watch(tunnel_Kiln *kiln, int64_t seconds, int64_t start) {
+  do {
+    tunnel_WatchOrRefusal watched = tunnel_Kiln_watch(kiln, seconds);
+    if (watched.kind != tunnel_WatchOrRefusal_ok) refused(watched.failed);
+    for (size_t i = 0; i < watched.ok.alarms.size; i++) {
+      show_alarm(kiln, &watched.ok.alarms.data[i], start);
+    }
+    fflush(stdout);
+    seconds -= watched.ok.seconds;
+    tunnel_drop_Watch(&watched.ok);
+  } while (seconds > 0);
+}
+
+// The last cart that a drill pushes in.
+static int64_t last_id(const tunnel_Kiln *kiln) {
+  return SETTLING_CARTS + FOLLOWING_CARTS + tunnel_Kiln_length(kiln);
+}
+
+static void plain_drill(tunnel_Kiln *kiln, int64_t gaps, int64_t stopped_minutes) {
+  for (int64_t i = 0; i < gaps; i++) finish_push(kiln, tunnel_Kiln_push_gap(kiln), true);
+  run(kiln, stopped_minutes * 60);
+  show_kiln(kiln);
+
+  for (int64_t id = SETTLING_CARTS + 1; id <= last_id(kiln); id++) {
+    finish_push(kiln, push(kiln, id), true);
+  }
+}
+
+// The alarms stay on after the stoppage, since most of its harm is done once the carts move again.
+static void alarm_drill(tunnel_Kiln *kiln, int64_t stopped_minutes) {
+  for (int i = 0; i < ALARM_COUNT; i++) {
+    tunnel_NothingOrRefusal set = tunnel_Kiln_set_alarm(kiln, alarms[i].limit, alarms[i].distance);
+    if (set.kind != tunnel_NothingOrRefusal_ok) refused(set.failed);
+  }
+
+  int64_t start = tunnel_Kiln_now(kiln);
+  watch(kiln, stopped_minutes * 60, start);
+  show_kiln(kiln);
+
+  for (int64_t id = SETTLING_CARTS + 1; id <= last_id(kiln); id++) {
+    tunnel_ReportOrNone out = push(kiln, id);
+    if (out.is_some) {
+      show_report(kiln, &out.value);
+      show_margins(kiln, &out.value.history);
+    }
+    tunnel_drop_ReportOrNone(&out);
+    watch(kiln, PUSH_SECONDS, start);
+  }
+}
+
 static _Noreturn void usage(void) {
-  fputs("usage: trainer steady | gap POSITIONS | stoppage MINUTES\n", stderr);
+  fputs("usage: trainer steady | gap POSITIONS | stoppage MINUTES | alarms MINUTES\n", stderr);
   exit(2);
 }
 
@@ -95,7 +179,9 @@ static int64_t count_from(const char *text) {
 
 int main(int argc, char **argv) {
   int64_t gaps = 0, stopped_minutes = 0;
-  if (argc == 3 && !strcmp(argv[1], "gap")) gaps = count_from(argv[2]);
+  bool has_alarms = argc == 3 && !strcmp(argv[1], "alarms");
+  if (has_alarms) stopped_minutes = count_from(argv[2]);
+  else if (argc == 3 && !strcmp(argv[1], "gap")) gaps = count_from(argv[2]);
   else if (argc == 3 && !strcmp(argv[1], "stoppage")) stopped_minutes = count_from(argv[2]);
   else if (argc != 2 || strcmp(argv[1], "steady")) usage();
 
@@ -104,15 +190,10 @@ int main(int argc, char **argv) {
   if (made.kind != tunnel_KilnOrRefusal_ok) refused(made.failed);
   tunnel_Kiln *kiln = &made.ok;
 
-  int64_t id = 1;
-  while (id <= SETTLING_CARTS) finish_push(kiln, push(kiln, id++), false);
+  for (int64_t id = 1; id <= SETTLING_CARTS; id++) finish_push(kiln, push(kiln, id), false);
 
-  for (int64_t i = 0; i < gaps; i++) finish_push(kiln, tunnel_Kiln_push_gap(kiln), true);
-  run(kiln, stopped_minutes * 60);
-  show_kiln(kiln);
-
-  int64_t last_id = SETTLING_CARTS + FOLLOWING_CARTS + tunnel_Kiln_length(kiln);
-  while (id <= last_id) finish_push(kiln, push(kiln, id++), true);
+  if (has_alarms) alarm_drill(kiln, stopped_minutes);
+  else plain_drill(kiln, gaps, stopped_minutes);
 
   tunnel_drop_Kiln(kiln);
 

@@ -43,6 +43,20 @@ static const tunnel_Product basin = {
                .exit_celsius = 200},
 };
 
+// The crew's alarms. Each distance is less than the margin that the basins have in steady running.
+enum { ALARM_COUNT = 6 };
+static const struct {
+  tunnel_Limit limit;
+  double distance;
+} alarms[ALARM_COUNT] = {
+    {tunnel_Limit_steam, 10},
+    {tunnel_Limit_heating_shock, 5},
+    {tunnel_Limit_cooling_shock, 5},
+    {tunnel_Limit_quartz_shock, 2},
+    {tunnel_Limit_too_hot, 20},
+    {tunnel_Limit_too_much_firing, 40},
+};
+
 static inline tunnel_Load basins(int64_t id) {
   return (tunnel_Load){.id = id, .product = basin, .dry_kg = 400, .area_m2 = 20,
                        .celsius = HALL_CELSIUS, .moisture_percent = 1};
