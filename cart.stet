@@ -4,8 +4,9 @@
 import ./alarms { Alarm, AlarmKind, Distances }
 import ./inputs { Limits, Load }
 import ./judging {
-  continues, extends, is_fair, is_in_order, is_on_record, is_true_of, is_verdict, keeps,
-  keeps_through, lies_between, stage_of, ware_before,
+  agree, continues, extends, is_fair, is_in_order, is_no_better, is_on_record, is_true_of,
+  is_verdict, is_within_margins, keeps, keeps_through, lies_between, lower_of, stage_of,
+  ware_before, was_reached,
 }
 import ./limits { Limit, Stage, Verdict }
 import ./pool { Pool }
@@ -74,6 +75,26 @@ pub type Cart {
   claim every breach in @history.breaches { breach.at.second <= @history.latest.second }
   claim is_in_order(@history.breaches)
 
+  // **Least room.** In none of those seconds did it have less room than its margin, or as little
+  // any earlier.
+  claim every age, moment in @past {
+    is_within_margins(
+      @history.margins,
+      @history.load.product.limits,
+      :inside,
+      ware_before(@past, age),
+      moment,
+    )
+  }
+
+  // Each margin is a room that it really had, and is negative exactly when the limit is on record.
+  claim every limit: Limit {
+    if @history.margins[Int(limit)] is some(margin) {
+      stage_of(limit) == :inside and was_reached(margin, limit, @history.load.product.limits, @past)
+    }
+  }
+  claim agree(@history.margins, @history.breaches)
+
   // The firing curve has each position that the cart has left.
   claim @history.departures.size == @history.latest.position
   claim every position, point in @history.departures { point.position == position }
@@ -86,6 +107,24 @@ pub type Cart {
 
   // **Never erased.**
   claim every method { continues(self, old self) }
+
+// The harm: a margin that tells the crew that there was more room than there was.
+pub proof fn no_margin_flatters(cart: Cart, age: Int) {
+  require 0 <= age < cart.past.size
+
+  spec ware = cart.past[age].ware
+  spec figures = cart.history.load.product.limits
+  claim cart.history.margins[Int(Limit.heating_shock)] is some(margin)
+    and not margin.room > figures.heating_spread - (ware.surface_celsius - ware.core_celsius)
+  claim cart.history.margins[Int(Limit.too_hot)] is some(margin)
+    and not margin.room > figures.peak_celsius - max(ware.surface_celsius, ware.core_celsius)
+
+  spec before = ware_before(cart.past, age)
+  prove Limit.heating_shock.room(figures, before, ware) is some(room)
+    and not room > figures.heating_spread - (ware.surface_celsius - ware.core_celsius)
+  prove Limit.too_hot.room(figures, before, ware) is some(room)
+    and not room > figures.peak_celsius - max(ware.surface_celsius, ware.core_celsius)
+}
 
 pub fn Cart.enter(load: Load, second: Size) -> Cart {
   claim identical(result.history.load, load) and result.history.entered_at == second
@@ -182,6 +221,11 @@ pub fn Cart.leave(take self) -> Report {
     result.verdict == :crack_risk
   }
 
+  // The harm: a load that's passed as sound with a negative margin, or scrapped with none.
+  spec margins = result.history.margins
+  claim (result.verdict != :sound)
+    == any limit: Limit { margins[Int(limit)] is some(margin) and margin.room < 0.0 }
+
   var history = @history
   history.departures.push(history.latest)
   history.judge(:at_exit, history.latest.ware)
@@ -202,6 +246,17 @@ fn record_margins(
   before: Ware,
   now: Snapshot,
 ) {
+  claim every limit: Limit {
+    identical(
+      margins[Int(limit)],
+      if stage_of(limit) == stage {
+        lower_of((old margins)[Int(limit)], limit.room(figures, before, now.ware), now)
+      } else {
+        (old margins)[Int(limit)]
+      },
+    )
+  }
+
   for limit in Limit.all {
     if limit.stage != stage { continue }
     room = limit.room(figures, before, now.ware) else continue

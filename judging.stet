@@ -1,7 +1,7 @@
 // What it means for a load to be judged fairly. These are the terms of the claims in limits.stet,
 // cart.stet and tunnel.stet, and none of this runs.
 
-import ./cart { Breach, Cart, Report, Snapshot }
+import ./cart { Breach, Cart, History, Margin, Margins, Report, Snapshot }
 import ./inputs { Limits }
 import ./limits { Limit, Stage, Verdict }
 import ./ware { Ware }
@@ -116,13 +116,92 @@ pub spec fn extends<T: Exact>(later: [T], earlier: [T]) -> Bool {
   earlier.size <= later.size and every i in 0..earlier.size { identical(later[i], earlier[i]) }
 }
 
-// It's the same cart, and it has lost nothing of its past, its firing curve or its record.
+// Whether a limit gives a margin in a second that begins as `before` and ends as `after`.
+pub spec fn applies_through(before: Ware, after: Ware, limit: Limit, limits: Limits) -> Bool {
+  match limit {
+    :steam => not (before.moisture_percent <= limits.dry_percent
+      and after.moisture_percent <= limits.dry_percent)
+    :quartz_shock => not (is_below(before, 553.0) and is_below(after, 553.0))
+      and not (is_above(before, 593.0) and is_above(after, 593.0))
+    else => true
+  }
+}
+
+// The room under a limit's figure at one moment.
+pub spec fn room_at(ware: Ware, limit: Limit, limits: Limits) -> F64 {
+  hottest = max(ware.surface_celsius, ware.core_celsius)
+  match limit {
+    :steam => limits.dry_by_celsius - hottest
+    :heating_shock => limits.heating_spread - lead_of(ware)
+    :cooling_shock => limits.cooling_spread - -lead_of(ware)
+    :quartz_shock => limits.quartz_spread - lead_of(ware).abs()
+    :too_hot => limits.peak_celsius - hottest
+    :too_much_firing => limits.max_firing_minutes - ware.firing_minutes
+    :hot_exit => limits.exit_celsius - hottest
+    :too_little_firing => ware.firing_minutes - limits.min_firing_minutes
+  }
+}
+
+// Whichever of a stage's limits applies on the way from `before` to this moment has a margin, which
+// is less than the room then, or is the same and no later.
+pub spec fn is_within_margins(
+  margins: Margins,
+  limits: Limits,
+  stage: Stage,
+  before: Ware,
+  moment: Snapshot,
+) -> Bool {
+  every limit: Limit {
+    if stage_of(limit) == stage and limit.room(limits, before, moment.ware) is some(room) {
+      margins[Int(limit)] is some(margin)
+        and (margin.room < room or (margin.room == room and margin.at.second <= moment.second))
+    }
+  }
+}
+
+// The margin is the room that the load did have, on its way to a moment in its past.
+pub spec fn was_reached(margin: Margin, limit: Limit, limits: Limits, past: [Snapshot]) -> Bool {
+  any age, moment in past {
+    identical(moment, margin.at)
+      and limit.room(limits, ware_before(past, age), moment.ware) == margin.room
+  }
+}
+
+// A margin is negative exactly when its limit is on record as broken.
+pub spec fn agree(margins: Margins, breaches: [Breach]) -> Bool {
+  every limit: Limit {
+    (margins[Int(limit)] is some(margin) and margin.room < 0.0)
+      == any breach in breaches { breach.limit == limit }
+  }
+}
+
+// The margin after a second with this room. Of equal margins, the earlier stands.
+pub spec fn lower_of(margin: Margin?, room: F64?, at: Snapshot) -> Margin? {
+  if room is some(now) and not (margin is some(least) and least.room <= now) {
+    Margin { room: now, at }
+  } else {
+    margin
+  }
+}
+
+// Each margin that there was is the same, or has fallen.
+pub spec fn is_no_better(later: Margins, earlier: Margins) -> Bool {
+  every limit: Limit {
+    if earlier[Int(limit)] is some(was) {
+      later[Int(limit)] is some(now) and (identical(now, was) or now.room < was.room)
+    }
+  }
+}
+
+// It's the same cart, it has lost nothing of its past, its firing curve or its record, and none of
+// its margins has got better.
 pub spec fn continues(later: Cart, earlier: Cart) -> Bool {
   identical(later.history.load, earlier.history.load)
     and later.history.entered_at == earlier.history.entered_at
     and extends(later.history.breaches, earlier.history.breaches)
     and extends(later.history.departures, earlier.history.departures)
     and extends(later.past, earlier.past)
+    and is_no_better(later.history.margins, earlier.history.margins)
 }
 
 pub spec fn is_verdict(verdict: Verdict, breaches: [Breach]) -> Bool {
@@ -163,4 +242,19 @@ pub spec fn is_fair(report: Report, cart: Cart) -> Bool {
     })
     and is_in_order(breaches)
     and is_verdict(report.verdict, breaches)
+    and has_fair_margins(report.history, cart)
+}
+
+// The margins inside the kiln are the cart's own, and the other two are its room as it leaves.
+spec fn has_fair_margins(history: History, cart: Cart) -> Bool {
+  exit = cart.history.latest
+  agree(history.margins, history.breaches) and every limit: Limit {
+    if stage_of(limit) == :inside {
+      identical(history.margins[Int(limit)], cart.history.margins[Int(limit)])
+    } else {
+      history.margins[Int(limit)] is some(margin)
+        and identical(margin.at, exit)
+        and limit.room(cart.history.load.product.limits, exit.ware, exit.ware) == margin.room
+    }
+  }
 }

@@ -1,7 +1,7 @@
 // When a limit is broken, and what that means for the load.
 
 import ./inputs { Limits }
-import ./judging { keeps_through }
+import ./judging { applies_through, keeps_through, room_at }
 import ./ware { Ware }
 
 // What a load is fit for, from best to worst. A load gets the worst verdict that it has earned.
@@ -45,6 +45,13 @@ pub fn Limit.is_kept(self, limits: Limits, before: Ware, after: Ware) -> Bool {
 // single moment, or none if the limit doesn't apply. Nothing says what order its figures changed
 // in, so each is taken at its worst.
 pub fn Limit.room(self, limits: Limits, before: Ware, after: Ware) -> F64? {
+  claim (result is not none) == applies_through(before, after, self, limits)
+  claim (result is some(room) and room < 0.0) == not keeps_through(before, after, self, limits)
+
+  spec least = min(room_at(before, self, limits), room_at(after, self, limits))
+  claim if result is some(room) { not room.is_nan() and (room == least or least.is_nan()) }
+  claim if result is some(room) { not room > room_at(after, self, limits) }
+
   lead = max(before.lead(), after.lead())
   lag = max(-before.lead(), -after.lead())
   hottest = max(before.hottest(), after.hottest())
