@@ -1,6 +1,7 @@
 // One cart's passage through the kiln, and the record of its margins and breaches. Only this module
 // can change a Cart, so nothing else can heat a load without judging it.
 
+import ./alarming { is_due }
 import ./alarms { Alarm, AlarmKind, Distances }
 import ./inputs { Limits, Load }
 import ./judging {
@@ -129,7 +130,7 @@ pub proof fn no_margin_flatters(cart: Cart, age: Int) {
 pub fn Cart.enter(load: Load, second: Size) -> Cart {
   claim identical(result.history.load, load) and result.history.entered_at == second
   claim result.history.latest.second == second and result.history.latest.position == 0
-  claim identical(result.past, [result.history.latest])
+  claim identical(result.past, [result.history.latest]) and result.given.is_empty()
   claim identical(result.history.latest.ware, Ware {
     surface_celsius: load.celsius,
     core_celsius: load.celsius,
@@ -172,6 +173,18 @@ pub fn Cart.move_on(edit self) {
 
 // Returns the alarm that the cart is due for a limit, if there is one.
 pub fn Cart.alarm_due(self, limit: Limit, distances: Distances) -> Alarm? {
+  claim every kind: AlarmKind {
+    is_due(self, limit, kind, distances) == (result?.kind == kind)
+  }
+
+  claim if result is some(alarm) {
+    alarm.id == @history.load.id
+      and alarm.position == @history.latest.position
+      and alarm.limit == limit
+      and @history.margins[Int(limit)] is some(margin)
+      and identical(alarm.margin, margin)
+  }
+
   distance = try distances[Int(limit)]
   margin = try @history.margins[Int(limit)]
   kind = try alarms.kind_for(margin, distance)

@@ -193,14 +193,15 @@ pub spec fn is_no_better(later: Margins, earlier: Margins) -> Bool {
   }
 }
 
-// It's the same cart, it has lost nothing of its past, its firing curve or its record, and none of
-// its margins has got better.
+// It's the same cart, it has lost nothing of its past, its firing curve, its record or the alarms
+// that it has given, and none of its margins has got better.
 pub spec fn continues(later: Cart, earlier: Cart) -> Bool {
   identical(later.history.load, earlier.history.load)
     and later.history.entered_at == earlier.history.entered_at
     and extends(later.history.breaches, earlier.history.breaches)
     and extends(later.history.departures, earlier.history.departures)
     and extends(later.past, earlier.past)
+    and extends(later.given, earlier.given)
     and is_no_better(later.history.margins, earlier.history.margins)
 }
 

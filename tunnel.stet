@@ -7,10 +7,14 @@ import ./accepting {
   allows, is_valid_burner, is_valid_layout, is_valid_load, is_valid_zone, positions_in,
 }
 import ./air { Reading }
-import ./alarms { Alarm, Distances, Watch }
+import ./alarming {
+  are_all_due, have_given, have_given_the_same, is_due, is_in_listing_order, is_owed, is_quiet,
+  lists,
+}
+import ./alarms { Alarm, AlarmKind, Distances, Watch }
 import ./cart { Cart, History, Report }
 import ./inputs { Burner, Load, Refusal, Setting, Zone }
-import ./judging { continues, is_fair }
+import ./judging { continues, is_fair, stage_of }
 import ./limits { Limit }
 
 // The kiln and all that's in it.
@@ -62,15 +66,27 @@ spec fn is_pushed(after: [Cart?], before: [Cart?], out: Report?) -> Bool {
     }
 }
 
-// The zones, the hall and the fan are as they were, and each position is in the same zone.
+// The zones, the hall, the fan and the alarms are as they were, and each position is in the same
+// zone.
 spec fn has_same_settings(later: Kiln, earlier: Kiln) -> Bool {
   identical(later.zones, earlier.zones)
     and identical(later.hall_celsius, earlier.hall_celsius)
     and identical(later.air_kg_per_second, earlier.air_kg_per_second)
+    and identical(later.distances, earlier.distances)
     and later.readings.size == earlier.readings.size
     and every position, reading in later.readings {
       reading.zone == earlier.readings[position].zone
     }
+}
+
+// The limit's alarm has this setting, and nothing else has changed.
+spec fn is_set(later: Kiln, earlier: Kiln, limit: Limit, distance: F64?) -> Bool {
+  identical(later, Kiln { ..earlier, distances: later.distances }) and every other: Limit {
+    identical(
+      later.distances[Int(other)],
+      if other == limit { distance } else { earlier.distances[Int(other)] },
+    )
+  }
 }
 
 // Each position is in the zone that reaches it, and is as cold as the hall.
@@ -81,6 +97,21 @@ spec fn is_laid_out(readings: [Reading], zones: [Zone], hall_celsius: F64) -> Bo
       and identical(reading.air_celsius, hall_celsius)
       and reading.burner_kw == 0.0
   }
+}
+
+// The kiln after this many seconds of ordinary running. To a proof it's none if a tick doesn't
+// return.
+spec fn after_seconds(kiln: Kiln, seconds: Int) -> Kiln? {
+  if seconds <= 0 { return kiln }
+  earlier = try after_seconds(kiln, seconds - 1)
+  earlier.ticked()
+}
+
+// A claim can't call `tick` itself, since that edits the kiln.
+fn Kiln.ticked(self) -> Kiln? {
+  var next = self
+  next.tick()
+  next
 }
 
 // Makes a kiln that's empty, and as cold as the hall that it stands in. The zones are in order from
@@ -95,6 +126,10 @@ export fn Kiln.new(zones: [Zone], hall_celsius: F64, air_kg_per_second: F64) -> 
   }
 
   claim if succeeds { result.now() == 0 and result.length() == positions_in(zones) }
+
+  claim if succeeds {
+    every distance in result.distances { distance is none }
+  }
 
   // It has the figures that it was given, and each zone has its own stretch of positions.
   claim if succeeds {
@@ -133,12 +168,14 @@ export fn Kiln.push(edit self, load: Load) -> Report? fails Refusal {
   claim succeeds == is_valid_load(load)
   claim if fails { identical(self, old self) }
   claim if succeeds { is_pushed(@carts, old @carts, result) }
+  claim if succeeds { have_given_the_same(@carts, old @carts, 1) }
   claim identical(self, Kiln { ..old self, carts: @carts })
 
   claim if succeeds {
     @carts[0] is some(first)
       and identical(first.history.load, load)
       and first.history.entered_at == @clock
+      and first.given.is_empty()
   }
 
   load.check()
@@ -148,6 +185,7 @@ export fn Kiln.push(edit self, load: Load) -> Report? fails Refusal {
 // Moves every cart along as `push` does, and leaves a gap at the entrance.
 export fn Kiln.push_gap(edit self) -> Report? {
   claim is_pushed(@carts, old @carts, result) and @carts[0] is none
+  claim have_given_the_same(@carts, old @carts, 1)
   claim identical(self, Kiln { ..old self, carts: @carts })
 
   @shift(none)
@@ -156,6 +194,7 @@ export fn Kiln.push_gap(edit self) -> Report? {
 fn Kiln.shift(edit self, take entering: Cart?) -> Report? {
   proved require stands_at(entering, 0, @clock)
   claim is_pushed(@carts, old @carts, result) and identical(@carts[0], entering)
+  claim have_given_the_same(@carts, old @carts, 1)
   claim identical(self, Kiln { ..old self, carts: @carts })
 
   last = @carts.size - 1
@@ -177,37 +216,125 @@ export fn Kiln.run(edit self, seconds: Int) fails Refusal {
   claim fails == (seconds < 0)
   claim if fails { identical(self, old self) } else { @clock == old @clock + seconds }
   claim if succeeds { @now() == (old self).now() + seconds }
-  claim has_same_settings(self, old self)
+  claim has_same_settings(self, old self) and have_given_the_same(@carts, old @carts, 0)
+  claim if succeeds { identical(after_seconds(old self, seconds), some(self)) }
 
   if seconds < 0 { fail :negative_time }
-  for _ in 0..seconds { @tick() }
+  for passed in 0..seconds {
+    invariant identical(after_seconds(old self, passed), some(self))
+
+    @tick()
+  }
 }
 
 // Lets up to `seconds` pass as `run` does, but stops at the end of the first second in which an
 // alarm is due, or at once if one is due already. Gives every alarm that's due then. A cart gives
 // each kind once at most for each limit.
 export fn Kiln.watch(edit self, seconds: Int) -> Watch fails Refusal {
+  // Only a push moves a cart.
+  claim is_unmoved(@carts, old @carts)
+
+  claim fails == (seconds < 0)
+  claim if fails { identical(self, old self) }
+
+  // It only stops early for an alarm.
+  claim if succeeds {
+    0 <= result.seconds <= seconds and (result.seconds == seconds or result.alarms.size > 0)
+  }
+
+  // It never runs past an alarm that's due.
+  claim if succeeds {
+    every earlier in 0..result.seconds {
+      after_seconds(old self, earlier) is some(plain) and is_quiet(plain.carts, @distances)
+    }
+  }
+
+  // It gives just the alarms that are due after an ordinary run of the same seconds, and leaves the
+  // kiln as that would, but that the carts have given them.
+  claim if succeeds {
+    after_seconds(old self, result.seconds) is some(plain)
+      and are_all_due(result.alarms, plain.carts, @distances)
+      and have_given(@carts, plain.carts, result.alarms)
+      and identical(self, Kiln { ..plain, carts: @carts })
+  }
+
+  // The harm: the crew is told the same thing twice.
+  claim if succeeds {
+    every alarm in result.alarms {
+      (old @carts)[alarm.position] is some(was)
+        and not was.given.has((alarm.limit, alarm.kind))
+        and @carts[alarm.position] is some(now)
+        and now.given.has((alarm.limit, alarm.kind))
+    }
+  }
+
+  // The harm: a load is spoiled with its alarm on, and the crew hasn't been told.
+  claim if succeeds {
+    every slot in @carts {
+      if slot is some(inside) {
+        every breach in inside.history.breaches {
+          @distances[Int(breach.limit)] is none or inside.given.has((breach.limit, :broken))
+        }
+      }
+    }
+  }
+
   if seconds < 0 { fail :negative_time }
 
   var passed = 0, due = @alarms_due()
   while due.is_empty() and passed < seconds {
+    invariant 0 <= passed <= seconds and are_all_due(due, @carts, @distances)
+    invariant identical(after_seconds(old self, passed), some(self))
+    invariant have_given_the_same(@carts, old @carts, 0)
+    invariant every earlier in 0..passed {
+      after_seconds(old self, earlier) is some(plain) and is_quiet(plain.carts, @distances)
+    }
+
     @tick()
     passed += 1
     due = @alarms_due()
   }
 
-  for alarm in due {
-    if edit @carts[alarm.position] is some(giving) { giving.mark_given(alarm) }
-  }
-
+  @mark_given(due)
   Watch { seconds: passed, alarms: due }
 }
 
+fn Kiln.mark_given(edit self, due: [Alarm]) {
+  proved require every alarm in due { alarm.position < @carts.size }
+  claim have_given(@carts, old @carts, due) and is_unmoved(@carts, old @carts)
+  claim identical(self, Kiln { ..old self, carts: @carts })
+
+  for done, alarm in due {
+    invariant have_given(@carts, old @carts, due[..done])
+
+    if edit @carts[alarm.position] is some(giving) { giving.mark_given(alarm) }
+  }
+}
+
 fn Kiln.alarms_due(self) -> List<Alarm> {
+  claim are_all_due(result, @carts, @distances)
+
   var due = List<Alarm>()
-  for slot in @carts {
+  for position, slot in @carts {
+    invariant are_all_due(due, @carts[..position], @distances)
+
     inside = slot else continue
-    for limit in Limit.all {
+    for next, limit in Limit.all {
+      invariant is_in_listing_order(due) and every alarm in due {
+        is_owed(alarm, @carts[..position + 1], @distances)
+          and (alarm.position < position or Int(alarm.limit) < next)
+      }
+
+      invariant every at, other in @carts[..position + 1] {
+        every done: Limit, kind: AlarmKind {
+          if other is some(cart)
+              and is_due(cart, done, kind, @distances)
+              and (at < position or Int(done) < next) {
+            lists(due, at, done, kind)
+          }
+        }
+      }
+
       if inside.alarm_due(limit, @distances) is some(alarm) { due.push(alarm) }
     }
   }
@@ -218,7 +345,7 @@ fn Kiln.alarms_due(self) -> List<Alarm> {
 // Passes one second, following the air from the exit to the entrance.
 fn Kiln.tick(edit self) {
   claim is_unmoved(@carts, old @carts) and @clock == old @clock + 1
-  claim has_same_settings(self, old self)
+  claim has_same_settings(self, old self) and have_given_the_same(@carts, old @carts, 0)
 
   @clock += 1
   var arriving = air.stream(@air_kg_per_second, @hall_celsius)
@@ -284,6 +411,12 @@ export fn Kiln.set_airflow(edit self, kg_per_second: F64) fails Refusal {
 // `too_much_firing`, and degrees for the rest. The two limits that are judged at the exit have no
 // alarm.
 export fn Kiln.set_alarm(edit self, limit: Limit, distance: F64) fails Refusal {
+  // Only a push moves a cart.
+  claim is_unmoved(@carts, old @carts)
+
+  claim succeeds == (stage_of(limit) == :inside and 0.0 <= distance <= 1e9)
+  claim if fails { identical(self, old self) } else { is_set(self, old self, limit, distance) }
+
   if limit.stage != :inside { fail :no_such_alarm }
   Setting.warning_distance.check(distance)
   @distances[Int(limit)] = distance
@@ -291,6 +424,12 @@ export fn Kiln.set_alarm(edit self, limit: Limit, distance: F64) fails Refusal {
 
 // Turns a limit's alarm off. The carts remember what they've given.
 export fn Kiln.clear_alarm(edit self, limit: Limit) fails Refusal {
+  // Only a push moves a cart.
+  claim is_unmoved(@carts, old @carts)
+
+  claim succeeds == (stage_of(limit) == :inside)
+  claim if fails { identical(self, old self) } else { is_set(self, old self, limit, none) }
+
   if limit.stage != :inside { fail :no_such_alarm }
   @distances[Int(limit)] = none
 }
