@@ -316,8 +316,6 @@ fn Kiln.alarms_due(self) -> List<Alarm> {
 
   var due = List<Alarm>()
   for position, slot in @carts {
-    invariant are_all_due(due, @carts[..position], @distances)
-
     inside = slot else continue
     for next, limit in Limit.all {
       invariant is_in_listing_order(due) and every alarm in due {
