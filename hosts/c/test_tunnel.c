@@ -79,6 +79,11 @@ static void a_typing_mistake_is_refused_and_the_kiln_goes_on(void) {
   tunnel_Load blank = {0};
   CHECK(tunnel_Kiln_push(&kiln, &blank).kind == tunnel_ReportOrNoneOrRefusal_failed);
   CHECK(tunnel_Kiln_run(&kiln, -1).failed.kind == tunnel_Refusal_negative_time);
+  CHECK(tunnel_Kiln_watch(&kiln, -1).failed.kind == tunnel_Refusal_negative_time);
+  CHECK(tunnel_Kiln_set_alarm(&kiln, tunnel_Limit_steam, NAN).failed.out_of_range ==
+        tunnel_Setting_warning_distance);
+  CHECK(tunnel_Kiln_clear_alarm(&kiln, tunnel_Limit_hot_exit).failed.kind ==
+        tunnel_Refusal_no_such_alarm);
   CHECK(tunnel_Kiln_set_airflow(&kiln, -1).failed.out_of_range == tunnel_Setting_air_kg_per_second);
   CHECK(tunnel_Kiln_cart_at(&kiln, INT64_MIN).failed.kind == tunnel_Refusal_no_such_position);
 
@@ -206,6 +211,44 @@ static void a_warning_comes_in_time_to_save_the_carts_in_the_fire(void) {
   }
 }
 
+static void every_cart_of_the_longest_kiln_gives_each_alarm_once(void) {
+  enum { LENGTH = 1000, STOPPAGE = 3600 };
+  tunnel_Zone zone = zones[FIRING];
+  zone.positions = LENGTH;
+  tunnel_Kiln kiln = kiln_of(&zone, 1);
+  for (int64_t i = 0; i < LENGTH; i++) CHECK(!push(&kiln, basins(7)).is_some);
+  for (int i = 0; i < ALARM_COUNT; i++) {
+    CHECK(tunnel_Kiln_set_alarm(&kiln, alarms[i].limit, 1e9).kind == tunnel_NothingOrRefusal_ok);
+  }
+
+  static bool is_given[LENGTH][ALARM_COUNT][2];
+  while (tunnel_Kiln_now(&kiln) < STOPPAGE) {
+    tunnel_WatchOrRefusal watched = tunnel_Kiln_watch(&kiln, STOPPAGE - tunnel_Kiln_now(&kiln));
+    CHECK(watched.kind == tunnel_WatchOrRefusal_ok);
+    for (size_t i = 0; i < watched.ok.alarms.size; i++) {
+      tunnel_Alarm alarm = watched.ok.alarms.data[i];
+      CHECK(!is_given[alarm.position][alarm.limit][alarm.kind]);
+      is_given[alarm.position][alarm.limit][alarm.kind] = true;
+    }
+    tunnel_drop_Watch(&watched.ok);
+  }
+
+  for (int64_t position = 0; position < LENGTH; position++) {
+    CHECK(is_given[position][tunnel_Limit_heating_shock][tunnel_AlarmKind_warning]);
+    tunnel_HistoryOrNone cart = tunnel_Kiln_cart_at(&kiln, position).ok;
+    CHECK(cart.value.breaches.size > 0);
+    for (tunnel_Limit limit = 0; limit < ALARM_COUNT; limit++) {
+      bool is_broken = false;
+      for (size_t i = 0; i < cart.value.breaches.size; i++) {
+        is_broken |= cart.value.breaches.data[i].limit == limit;
+      }
+      CHECK(is_given[position][limit][tunnel_AlarmKind_broken] == is_broken);
+    }
+    tunnel_drop_HistoryOrNone(&cart);
+  }
+  tunnel_drop_Kiln(&kiln);
+}
+
 int main(void) {
   neighbors_are_judged_by_their_own_limits();
   a_typing_mistake_is_refused_and_the_kiln_goes_on();
@@ -213,5 +256,6 @@ int main(void) {
   steady_running_passes_close_to_three_limits();
   margins_tell_a_bad_shock_from_a_slight_one();
   a_warning_comes_in_time_to_save_the_carts_in_the_fire();
+  every_cart_of_the_longest_kiln_gives_each_alarm_once();
   return 0;
 }
