@@ -36,9 +36,4 @@ None. The owner settled the earlier ones as built, and README.md gives them as t
   up water.
 - Drying speeds up as water's vapor pressure does. Against its speed at 100 C, it's 0.207 times as
   fast at 60 C, and 4.72 times at 150 C.
-- A cart's margin for a limit is the least room that it has had, by the rules that judge it. Of equal
-  margins the earliest stands, and a limit that hasn't applied yet has none.
-- An alarm that's on makes a cart due a warning if its margin is below the distance but not negative,
-  and a broken alarm if it's negative. Only a watched run gives alarms or stops for them.
-- A warning distance is from 0 to 1,000,000,000. The two exit limits have no alarm, so turning one off
-  is refused, just as turning it on is.
+- The two exit limits have no alarm, so turning one off is refused, just as turning it on is.

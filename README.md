@@ -3,7 +3,8 @@
 A library that pushes carts of ceramic basins through a tunnel kiln, for a trainer written in C. The
 trainer gives it zones, loads, limits and push times. It carries hot air against the carts, and
 tracks each load's surface and core temperatures, drying and firing. Each cart emerges with a
-verdict, its firing curve, and the place where it first broke each limit.
+verdict, its firing curve, its margins, and the place where it first broke each limit. Alarms can stop
+a run as a load nears a limit.
 
 ## Try it
 
@@ -65,11 +66,14 @@ The first carts come out spoiled, since nothing ahead of them has warmed the coo
 | `new` | Makes a cold, empty kiln. Position 0 is the entrance |
 | `push`, `push_gap` | Moves every cart along, and returns the report of one that leaves |
 | `run` | Lets seconds pass. A stoppage is a long run between pushes |
+| `watch` | Lets seconds pass until an alarm is due, and gives the alarms |
+| `set_alarm`, `clear_alarm` | Turns a limit's alarm on with a warning distance, changes it, or turns it off |
 | `set_burner`, `set_airflow` | Changes a zone's burners, or the fan |
 | `reading_at`, `cart_at`, `length`, `now` | Reads the kiln, for the control screens |
 
-Free each kiln, report, history and message with its `tunnel_drop_…`, and use a kiln from one thread
-at a time. A number that's out of range is refused, and `tunnel_Refusal_message` gives its range.
+Free each kiln, report, history, watch and message with its `tunnel_drop_…`, and use a kiln from one
+thread at a time. A number that's out of range is refused, and `tunnel_Refusal_message` gives its
+range.
 
 | Limit | Broken when | Verdict |
 |-|-|-|
@@ -87,6 +91,39 @@ ends it hot. It breaks `quartz_shock` if it's in the band or crosses it during a
 is too wide at either end. A breach shows the load at the end of that second.
 
 `crack_risk` outranks `overfired`, which outranks `underfired`. A load that broke nothing is `sound`.
+
+## Margins
+
+A cart's margin for a limit is the least room that it has had under its own product's figure, in
+minutes for the two firing limits and degrees for the rest. It's negative once the limit is broken, and
+keeps falling after that. Like a breach, it has a second, a position and the load at that second's end.
+Of equal margins, the earliest stands. Read it from `cart_at` or a report, as in
+`history.margins.data[tunnel_Limit_steam]`, whose `is_some` is false until the limit has applied.
+
+Margins go by the rules above: as the load enters, and on the worst of each second's two ends.
+
+- `steam` has the room under `dry_by_celsius`, in seconds when the load is too wet at either end.
+- `quartz_shock` has the room under `quartz_spread`, in seconds when the wall is in the band or crosses
+  it.
+- `hot_exit` and `too_little_firing` get their margins as the cart leaves.
+
+## Alarms
+
+Each of the six limits that are judged inside the kiln has an alarm, which covers every cart and starts
+off. Its warning distance is from 0 to 1,000,000,000, in the margin's units. While it's on, a cart is due
+a `warning` if its margin is below the distance but not negative, and a `broken` alarm if it's negative.
+Each cart gives each of those once at most for each limit, however the setting changes, and even if it
+shares its id. A margin that goes straight to negative gives no warning, as when a load reaches the
+quartz band with its spread too wide already.
+
+`watch` lets up to the given seconds pass, and stops at the end of the first second in which an alarm is
+due. If one is due already it stops at once, even when asked for 0 seconds. It returns the seconds that
+passed and every alarm that's due, from the entrance, and for one cart in the order of the table of
+limits. An alarm has the load's id, its present position, the limit, its kind and the margin. `watch` in
+hosts/c/trainer.c shows how to see a whole stoppage out.
+
+`run` and the pushes never stop for alarms or use them up. A cart that leaves takes its ungiven alarms
+with it.
 
 ## Limits of the model
 
@@ -119,11 +156,20 @@ is too wide at either end. A breach shows the load at the end of that second.
   left each position.
 - No breach or point of a curve is ever erased or changed, and a recorded crack risk is always the
   verdict.
+- A margin is the least room that the load has had, from the first second in which it had so little,
+  and there's none until the limit applies. It's negative exactly when its limit is on record as
+  broken, and never gets better. So a cart is sound exactly when none of its margins is negative.
+- A watched run never runs past an alarm that's due, and only stops early for one. It gives all that are
+  due and no others, in order, and never one that the cart has given before. Ordinary runs, pushes and
+  controls use none up.
+- A watched run leaves the kiln just as `run` would have after the same seconds, apart from the record
+  of which alarms have been given.
 - A call is refused exactly when a number is outside its range, the firing limits are crossed, the
-  zone or position doesn't exist, or the time is negative. A refused call changes nothing.
-- A new kiln has the zones, hall and airflow that it was given. `set_burner` changes only that zone's
-  burners, `set_airflow` only the fan, and a push only the carts. `run` changes no setting, and moves
-  the clock on by just the seconds that it's given.
+  zone, position or alarm doesn't exist, or the time is negative. A refused call changes nothing.
+- A new kiln has the zones, hall and airflow that it was given, and its alarms are off. `set_burner`
+  changes only that zone's burners, `set_airflow` only the fan, `set_alarm` and `clear_alarm` only that
+  alarm, and a push only the carts. `run` changes no setting, and moves the clock on by just the seconds
+  that it's given.
 
 The proofs stop at the physics. They show that a load is judged rightly on the temperatures, water
 and firing that the model gives it, and say nothing of whether those are right, or of a peak that
@@ -143,6 +189,8 @@ so its header calls them all unproved.
 - That energy balances, that burners stay within their power, and that the air carries heat only
   toward the entrance.
 - That it makes no difference how time is split between calls to `run`.
+- That how the alarms are set, and which have been given, has no effect on later temperatures, histories
+  or verdicts. Generated shifts compare a watched kiln with a twin that has no alarms.
 - The order of limits that are broken in the same second.
 - That the ranges are sensible, which reason a refusal gives, and the messages and labels.
 - The C programs.
@@ -150,5 +198,5 @@ so its header calls them all unproved.
 ## What's checked at run time
 
 The overflow of the clocks, after two billion years, and of a cart's position. Either would stop the
-call, and so would running out of memory, or a limit, verdict or refusal from C that's none of its
-cases.
+call, and so would running out of memory, or a limit, verdict, kind of alarm or refusal from C that's
+none of its cases.
