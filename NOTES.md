@@ -1,14 +1,21 @@
 # Notes
 
 ## Open questions
-None. The owner settled the earlier ones as built, and README.md gives them as the model's limits.
+1. Should a load with a crack risk be let through again? The ticket starts a handed-back load's
+   breaches afresh, so a good second firing would call it sound, against rule 3 and SPEC.md. The rule
+   stands, so such a report is refused. The other way to keep it is to take the load, and carry the
+   crack risk into its next report, which would then have a verdict that none of its own breaches or
+   margins explains.
+2. Should a load that has been too hot stay overfired? Its breaches start afresh, as the ticket says,
+   so it can come out sound, though it may have slumped. Only its earlier report shows that. If
+   SPEC.md's "whole history" means every pass, it should be treated as a crack risk is.
 
 ## Rules that must always hold
 1. Carts leave in exactly the order they entered. A push moves each one along by one position, and
    nothing else moves them.
 2. Each load is judged against its own product's limits for every second that it's in the kiln,
    including stoppages.
-3. A crack risk once recorded is never erased by later good firing.
+3. A crack risk once recorded is never erased by later good firing, in this pass or another.
 4. A report gives the place where each limit was first broken, and blames no cart for a limit that
    it kept. Where the two ends of a second leave that in doubt, the limit counts as broken.
 5. Heat comes only from the burners, the hall and what enters the kiln, and the air carries it only
@@ -18,6 +25,8 @@ None. The owner settled the earlier ones as built, and README.md gives them as t
 8. A watched run never runs past an alarm that's due, and never gives one twice.
 9. Watching changes no temperature, history or verdict. They're what ordinary runs of the same
    seconds give.
+10. A load that's handed back starts with exactly the firing and the water that it left with.
+11. Handing a load back moves the other carts just as a push does.
 
 ## Other rules
 - Time passes in whole seconds, and a push takes none. Two pushes in the same second are allowed.
@@ -37,3 +46,8 @@ None. The owner settled the earlier ones as built, and README.md gives them as t
 - Drying speeds up as water's vapor pressure does. Against its speed at 100 C, it's 0.207 times as
   fast at 60 C, and 4.72 times at 150 C.
 - The two exit limits have no alarm, so turning one off is refused, just as turning it on is.
+- A report may be handed back any number of times, even while its load is in a kiln or after a later
+  pass has spoiled it. Each time makes a new cart, and the kiln goes only by that report.
+- A report has a crack risk if its verdict or any of its breaches says so. A bad figure is given as
+  the reason for a refusal before a crack risk is.
+- A report is refused for a bad temperature or water in its load, even though both are replaced.
