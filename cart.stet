@@ -3,7 +3,7 @@
 
 import ./alarming { is_due }
 import ./alarms { Alarm, AlarmKind, Distances }
-import ./inputs { Limits, Load }
+import ./inputs { Limits, Load, Refusal, Setting }
 import ./judging {
   agree, continues, extends, is_fair, is_in_order, is_no_better, is_on_record, is_true_of,
   is_verdict, is_within_margins, keeps, keeps_through, lies_between, lower_of, stage_of,
@@ -45,6 +45,14 @@ pub data History {
 
 // What a cart emerges with.
 pub data Report { verdict: Verdict, history: History }
+
+// Refuses a report that can't be handed back.
+pub fn Report.check(self) fails Refusal {
+  @history.load.check()
+  left = @history.latest.ware
+  Setting.moisture_percent.check(left.moisture_percent)
+  if not 0.0 <= left.firing_minutes < F64.infinity() { fail :impossible_firing }
+}
 
 pub type Cart {
   pub readonly history: History,
@@ -127,7 +135,8 @@ pub proof fn no_margin_flatters(cart: Cart, age: Int) {
     and not room > figures.peak_celsius - max(ware.surface_celsius, ware.core_celsius)
 }
 
-pub fn Cart.enter(load: Load, second: Size) -> Cart {
+// `firing_minutes` is what the load has had in earlier passes.
+pub fn Cart.enter(load: Load, second: Size, firing_minutes: F64 = 0.0) -> Cart {
   claim identical(result.history.load, load) and result.history.entered_at == second
   claim result.history.latest.second == second and result.history.latest.position == 0
   claim identical(result.past, [result.history.latest]) and result.given.is_empty()
@@ -135,10 +144,10 @@ pub fn Cart.enter(load: Load, second: Size) -> Cart {
     surface_celsius: load.celsius,
     core_celsius: load.celsius,
     moisture_percent: load.moisture_percent,
-    firing_minutes: 0.0,
+    firing_minutes,
   })
 
-  latest = Snapshot { second, position: 0, ware: Ware.unfired(load) }
+  latest = Snapshot { second, position: 0, ware: Ware { ..Ware.unfired(load), firing_minutes } }
   var history = History { load, entered_at: second, latest }
   history.judge(:inside, latest.ware)
   Cart { history, past: proof_only([latest]) }

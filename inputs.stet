@@ -55,7 +55,7 @@ pub data Product {
   limits: Limits,
 }
 
-// One load of unfired ware.
+// One load of ware, as it goes into the kiln.
 pub data Load {
   // The trainer's own label, which comes back in the report.
   id: Int,
@@ -108,6 +108,7 @@ pub type Refusal =
   | no_such_zone
   | negative_time
   | no_such_alarm
+  | impossible_firing
 
 // Says what was wrong, in words for a screen.
 export fn Refusal.message(self) -> Text {
@@ -118,6 +119,7 @@ export fn Refusal.message(self) -> Text {
     :no_such_zone => "the kiln has no such zone"
     :negative_time => "time can't run backward"
     :no_such_alarm => "a limit that's judged at the exit has no alarm"
+    :impossible_firing => "firing_minutes must be a finite number, and not negative"
   }
 }
 

@@ -67,6 +67,7 @@ test Refusal.message {
   :no_such_zone          => "the kiln has no such zone"
   :negative_time         => "time can't run backward"
   :no_such_alarm         => "a limit that's judged at the exit has no alarm"
+  :impossible_firing     => "firing_minutes must be a finite number, and not negative"
 }
 
 // The claims take the ranges from the table, so this says what the ranges are for.

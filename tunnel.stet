@@ -176,10 +176,29 @@ export fn Kiln.push(edit self, load: Load) -> Report? fails Refusal {
       and identical(first.history.load, load)
       and first.history.entered_at == @clock
       and first.given.is_empty()
+      and identical(first.history.latest.ware.firing_minutes, 0.0)
   }
 
   load.check()
   @shift(Cart.enter(load, @clock))
+}
+
+// Pushes in the load of a report, from any time or any kiln, as `push` does a new one. It's a new
+// cart, at this hall's temperature, with the water and the firing that it left with. The report is
+// only read, and is still the caller's to free.
+export fn Kiln.push_again(edit self, report: Report) -> Report? fails Refusal {
+  claim if fails { identical(self, old self) }
+  claim if succeeds { is_pushed(@carts, old @carts, result) }
+
+  report.check()
+  left = report.history.latest.ware
+  load = Load {
+    ..report.history.load,
+    celsius: @hall_celsius,
+    moisture_percent: left.moisture_percent,
+  }
+
+  @shift(Cart.enter(load, @clock, left.firing_minutes))
 }
 
 // Moves every cart along as `push` does, and leaves a gap at the entrance.

@@ -19,7 +19,7 @@ awk '
     if (!index(claims, wanted)) { print "no claim about the order of carts: " $0; failed = 1 }
   }
   !/^\/\// { claims = "" }
-  END { exit failed || calls < 8 }
+  END { exit failed || calls < 9 }
 ' dist/c/tunnel.h
 
 for program in test_tunnel trainer; do

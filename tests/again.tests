@@ -1,0 +1,180 @@
+// Handing a load back, through the calls that a trainer has.
+
+import ../cart { History, Report }
+import ../inputs { Limits, Load, Product, Zone }
+import ../limits { Limit }
+import ../samples { basins, china, dry_basins, kiln_held_at, screens, sealed_kiln, zone }
+import ../tunnel { Kiln }
+
+fn tough_basins(id: Int) -> Load {
+  limits = Limits {
+    ..china.limits,
+    heating_spread: 3000.0,
+    cooling_spread: 3000.0,
+    quartz_spread: 3000.0,
+    exit_celsius: 2000.0,
+  }
+
+  Load { ..dry_basins(id), product: Product { ..china, limits } }
+}
+
+fn first_cart(kiln: Kiln) -> History { kiln.cart_at(0) else panic("it's a gap") }
+
+fn firing(history: History) -> F64 { history.latest.ware.firing_minutes }
+
+fn room(history: History, limit: Limit) -> F64? {
+  history.margins[Int(limit)].map(margin => margin.room.round_to(1))
+}
+
+// Runs a kiln of one position, and pushes its cart out.
+fn finish(edit kiln: Kiln, seconds: Int) -> Report {
+  kiln.run(seconds)
+  kiln.push_gap() else panic("it's a gap")
+}
+
+// Says when a watched run stopped, and what it gave.
+fn watched(edit kiln: Kiln, seconds: Int) -> Text {
+  watch = kiln.watch(seconds)
+  alarms = watch.alarms.map(alarm => "{alarm.limit.label()} {alarm.kind.label()}")
+  "{watch.seconds}: {alarms.join(", ")}"
+}
+
+fn firing_kiln() -> Kiln {
+  var kiln = kiln_held_at(1200.0, 1)
+  _ = kiln.push(tough_basins(5))
+  kiln
+}
+
+test "an underfired load goes in as a new cart, and comes out sound" {
+  var kiln = firing_kiln()
+  first = finish(edit kiln, 2400)
+  expect kiln.push_again(first) is none
+
+  cart = first_cart(kiln)
+  expect cart.load.id == 5 and cart.entered_at == 2401
+  expect cart.latest.ware.surface_celsius == 20.0 and cart.latest.ware.core_celsius == 20.0
+  expect firing(cart) == firing(first.history)
+  expect cart.breaches.is_empty() and cart.departures.is_empty()
+  expect room(cart, :too_much_firing) == 124.3 and room(cart, :too_little_firing) is none
+
+  second = finish(edit kiln, 2400)
+  expect second.verdict == :sound and firing(second.history).round_to(1) == 51.4
+  expect room(second.history, :too_little_firing) == 11.4 and second.history.departures.size == 1
+  expect first.verdict == :underfired and firing(first.history).round_to(1) == 25.7
+}
+
+test "too much firing and its alarm go by the total of every pass" {
+  var kiln = firing_kiln()
+  first = finish(edit kiln, 2400)
+  _ = kiln.push_again(first)
+  second = finish(edit kiln, 2400)
+  _ = kiln.push_again(second)
+  kiln.set_alarm(:too_much_firing, 30.0)
+  expect watched(edit kiln, 7200) == "4977: too_much_firing warning"
+  expect watched(edit kiln, 7200) == "1800: too_much_firing broken"
+
+  third = finish(edit kiln, 0)
+  expect third.verdict == :overfired and firing(third.history).round_to(2) == 150.01
+  expect (firing(third.history) - firing(second.history)).round_to(1) == 98.6
+  expect third.history.breaches.map(breach => (breach.limit, breach.at.second))
+    == [(:too_much_firing, 11_578)]
+}
+
+test "a load that has had too much firing already breaks that limit as it enters" {
+  var kiln = firing_kiln()
+  first = finish(edit kiln, 10_000)
+  _ = kiln.push_again(first)
+  kiln.set_alarm(:too_much_firing, 30.0)
+  expect watched(edit kiln, 60) == "0: too_much_firing broken"
+
+  second = finish(edit kiln, 0)
+  expect second.verdict == :overfired
+  expect second.history.breaches.map(breach => breach.at.second) == [10_001]
+}
+
+test "a load gives its alarms afresh in each pass" {
+  var kiln = firing_kiln()
+  kiln.set_alarm(:too_hot, 50.0)
+  expect watched(edit kiln, 2400) == "496: too_hot warning"
+  report = finish(edit kiln, 1904)
+  _ = kiln.push_again(report)
+  expect watched(edit kiln, 2400) == "496: too_hot warning"
+}
+
+fn half_dried() -> Report {
+  var kiln = kiln_held_at(80.0, 1)
+  _ = kiln.push(basins(1))
+  finish(edit kiln, 3600)
+}
+
+fn kiln_in_a_cold_hall() -> Kiln {
+  Kiln.new([Zone { ..zone(2), loss_watts_per_degree: 0.0 }], 5.0, 0.0)
+}
+
+test "a load keeps its water, and starts at the hall and the clock of the kiln that it goes into" {
+  report = half_dried()
+  water = report.history.latest.ware.moisture_percent
+  expect report.verdict == :underfired and water.round_to(2) == 0.38
+
+  var kiln = kiln_in_a_cold_hall()
+  _ = kiln.push_again(report)
+  cart = first_cart(kiln)
+  ware = cart.latest.ware
+  expect cart.entered_at == 0 and ware.surface_celsius == 5.0 and ware.core_celsius == 5.0
+  expect ware.moisture_percent == water and room(cart, :steam) == 195.0
+}
+
+fn left_with(report: Report, moisture_percent: F64, firing_minutes: F64) -> Report {
+  var changed = report
+  changed.history.latest.ware.moisture_percent = moisture_percent
+  changed.history.latest.ware.firing_minutes = firing_minutes
+  changed
+}
+
+fn with_load(report: Report, load: Load) -> Report {
+  Report { ..report, history: History { ..report.history, load } }
+}
+
+test "handing a load back moves the other carts along, unless it's refused" {
+  first = half_dried()
+  var kiln = kiln_in_a_cold_hall()
+  _ = kiln.push_again(first)
+  _ = kiln.push(basins(2))
+  report = kiln.push(basins(3)) else panic("it was handed back")
+  water = first.history.latest.ware.moisture_percent
+  load = Load { ..basins(1), celsius: 5.0, moisture_percent: water }
+  expect report.verdict == :underfired and report.history.load == load
+
+  expect kiln.push_again(report)?.history.load.id == 2
+  expect kiln.cart_at(0)?.load.id == 1 and kiln.cart_at(1)?.load.id == 3
+
+  before = screens(kiln)
+  for minutes in [-1.0, F64.nan(), F64.infinity()] {
+    expect kiln.push_again(left_with(report, water, minutes)) fails :impossible_firing
+  }
+
+  for percent in [101.0, -1.0, F64.nan()] {
+    expect kiln.push_again(left_with(report, percent, 0.0)) fails :out_of_range(:moisture_percent)
+  }
+
+  weightless = with_load(report, Load { ..load, dry_kg: 0.0 })
+  expect kiln.push_again(weightless) fails :out_of_range(:dry_kg)
+  expect screens(kiln) == before
+}
+
+test "a report is refused for a bad figure in its load, even one that would be replaced" {
+  var kiln = sealed_kiln(1)
+  hot = with_load(half_dried(), Load { ..basins(1), celsius: 2001.0 })
+  wet = with_load(half_dried(), Load { ..basins(1), moisture_percent: 101.0 })
+  expect kiln.push_again(hot) fails :out_of_range(:celsius)
+  expect kiln.push_again(wet) fails :out_of_range(:moisture_percent)
+}
+
+test "any finite firing is taken, and so are the ends of the water's range" {
+  (water, minutes) = (each(0.0, 100.0), each(-0.0, 0.0, 1e10, F64.max_value()))
+  var kiln = kiln_held_at(2000.0, 1)
+  _ = kiln.push_again(left_with(half_dried(), water, minutes))
+  expect first_cart(kiln).latest.ware.moisture_percent == water
+  expect firing(first_cart(kiln)) == minutes
+  expect minutes <= firing(finish(edit kiln, 3600).history) < F64.infinity()
+}
