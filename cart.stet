@@ -52,6 +52,11 @@ pub fn Report.check(self) fails Refusal {
   left = @history.latest.ware
   Setting.moisture_percent.check(left.moisture_percent)
   if not 0.0 <= left.firing_minutes < F64.infinity() { fail :impossible_firing }
+
+  // A new cart's record starts afresh, so a good second firing would erase the crack risk.
+  if @verdict == :crack_risk or verdict_of(@history.breaches) == :crack_risk {
+    fail :crack_risk_on_record
+  }
 }
 
 pub type Cart {

@@ -109,6 +109,7 @@ pub type Refusal =
   | negative_time
   | no_such_alarm
   | impossible_firing
+  | crack_risk_on_record
 
 // Says what was wrong, in words for a screen.
 export fn Refusal.message(self) -> Text {
@@ -120,6 +121,7 @@ export fn Refusal.message(self) -> Text {
     :negative_time => "time can't run backward"
     :no_such_alarm => "a limit that's judged at the exit has no alarm"
     :impossible_firing => "firing_minutes must be a finite number, and not negative"
+    :crack_risk_on_record => "a load with a crack risk can't be sent through again"
   }
 }
 

@@ -185,7 +185,8 @@ export fn Kiln.push(edit self, load: Load) -> Report? fails Refusal {
 
 // Pushes in the load of a report, from any time or any kiln, as `push` does a new one. It's a new
 // cart, at this hall's temperature, with the water and the firing that it left with. The report is
-// only read, and is still the caller's to free.
+// only read, and is still the caller's to free. One with a crack risk is refused, since no later
+// firing may erase that.
 export fn Kiln.push_again(edit self, report: Report) -> Report? fails Refusal {
   claim if fails { identical(self, old self) }
   claim if succeeds { is_pushed(@carts, old @carts, result) }

@@ -1,7 +1,7 @@
 // Handing a load back, through the calls that a trainer has.
 
 import ../cart { History, Report }
-import ../inputs { Limits, Load, Product, Zone }
+import ../inputs { Burner, Limits, Load, Product, Zone }
 import ../limits { Limit }
 import ../samples { basins, china, dry_basins, kiln_held_at, screens, sealed_kiln, zone }
 import ../tunnel { Kiln }
@@ -177,4 +177,32 @@ test "any finite firing is taken, and so are the ends of the water's range" {
   expect first_cart(kiln).latest.ware.moisture_percent == water
   expect firing(first_cart(kiln)) == minutes
   expect minutes <= firing(finish(edit kiln, 3600).history) < F64.infinity()
+}
+
+test "a second firing can't erase a crack risk" {
+  // It's pulled out hot and underfired, and breaks no other limit.
+  tough = tough_basins(5)
+  limits = Limits { ..tough.product.limits, exit_celsius: 200.0 }
+  var kiln = kiln_held_at(1200.0, 1)
+  _ = kiln.push(Load { ..tough, product: Product { ..tough.product, limits } })
+  cracked = finish(edit kiln, 2400)
+  expect cracked.history.breaches.map(breach => breach.limit) == [:hot_exit, :too_little_firing]
+
+  _ = kiln.push(basins(6))
+  before = screens(kiln)
+  relabeled = Report { ..cracked, verdict: :underfired }
+  unlisted = Report { ..cracked, history: History { ..cracked.history, breaches: [] } }
+  expect kiln.push_again(each(cracked, relabeled, unlisted)) fails :crack_risk_on_record
+  expect screens(kiln) == before
+}
+
+test "a load that was too hot starts afresh, and only its first report shows it" {
+  var kiln = firing_kiln()
+  kiln.set_burner(0, Burner { setpoint_celsius: 1240.0, max_kw: 1e6 })
+  first = finish(edit kiln, 900)
+  expect first.history.breaches.map(breach => breach.limit) == [:too_hot, :too_little_firing]
+
+  var cooler = kiln_held_at(1200.0, 1)
+  _ = cooler.push_again(first)
+  expect finish(edit cooler, 3600).verdict == :sound and first.verdict == :overfired
 }
