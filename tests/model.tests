@@ -2,7 +2,8 @@
 // solved here in small plain steps. Every figure is drawn, so each has to reach its own equation.
 
 import random
-import ../inputs { Burner, Load, Product, Zone }
+import ../cart { Report }
+import ../inputs { Burner, Limits, Load, Product, Zone }
 import ../samples { china }
 import ../tunnel { Kiln }
 
@@ -167,6 +168,43 @@ test "they agree when a burner reaches its setpoint in a run's last second" {
 }
 
 test "they agree when evaporation cools a core by a degree a second" { work_both(1247279779) }
+
+// Works a kiln of one position for ten minutes, and the equations beside it.
+fn fire_both(edit rng: random.Rng, load: Load, earlier: (Report, Body)?) -> (Report, Body) {
+  (zone, hall) = (some_zone(edit rng, 1), between(edit rng, -10.0, 40.0))
+  var kiln = Kiln.new([zone], hall, 0.0), body = Body.of(load)
+  if earlier is some((report, left)) {
+    // The water in a load is compared exactly, so that one figure is the kiln's own.
+    water = report.history.latest.ware.moisture_percent
+    again = Load { ..load, celsius: hall, moisture_percent: water }
+    body = Body { ..left, load: again, surface: hall, core: hall }
+    _ = kiln.push_again(report)
+  } else {
+    _ = kiln.push(load)
+  }
+
+  var model = Model { places: [Place { zone, air: hall, body }], hall, fan: 0.0 }
+  run_both(edit kiln, edit model, 600)
+  expect_agreement(kiln, model)
+  (kiln.push_gap() else panic("it was pushed in"), model.places[0].body else panic("it's there"))
+}
+
+test "a load that's handed on from kiln to kiln agrees with the equations" (seed: u32) {
+  var rng = random.new(seed)
+  drawn = some_load(edit rng)
+  uncrackable = Limits {
+    ..china.limits,
+    dry_percent: 100.0,
+    heating_spread: 3000.0,
+    cooling_spread: 3000.0,
+    quartz_spread: 3000.0,
+    exit_celsius: 2000.0,
+  }
+
+  load = Load { ..drawn, product: Product { ..drawn.product, limits: uncrackable } }
+  var pass = fire_both(edit rng, load, none)
+  for _ in 0..2 { pass = fire_both(edit rng, load, pass) }
+}
 
 // A crack risk goes by the spread, which in thin ware is so small that a degree is a large error.
 test "thin, wet ware has the spread that the equations give it" (seed: u32) {

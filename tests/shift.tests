@@ -8,7 +8,7 @@ import ../tunnel { Kiln }
 import ../ware { Ware }
 
 type Kind = thin | thick | tough
-type Step = push(Kind) | gap | wait(u8) | stoppage | fire(Bool) | fan(Bool)
+type Step = push(Kind) | again(u8) | gap | wait(u8) | stoppage | fire(Bool) | fan(Bool)
 type Steps = List<Step> where it.size <= 16
 
 // The loads are light and fire quickly, so that a few minutes can break any limit.
@@ -155,6 +155,7 @@ fn expect_fair(report: Report, logged: Logged, exit: Snapshot) {
 }
 
 const length = 3
+const hall_celsius = 20.0
 
 type Shift { kiln: Kiln, log: List<Logged?>, clock: Size = 0, reports: List<Report> = [] }
 
@@ -180,7 +181,8 @@ fn Shift.wait(edit self, seconds: Size) {
   expect screens(at_once) == screens(@kiln)
 }
 
-fn Shift.push(edit self, load: Load?) {
+// If there's a report to hand back, `load` is what should go in.
+fn Shift.push(edit self, load: Load?, handed_back: Report? = none) {
   for position in 0..length {
     if @log[position] is none { continue }
     snapshot = @snapshot(position)
@@ -189,10 +191,22 @@ fn Shift.push(edit self, load: Load?) {
 
   exit: Snapshot? = if @log[length - 1] is none { none } else { @snapshot(length - 1) }
   leaving = @log.remove(length - 1)
-  out = if load is some(entering) { @kiln.push(entering) } else { @kiln.push_gap() }
+  out = match (handed_back, load) {
+    (some(report), _) => @kiln.push_again(report)
+    (none, some(entering)) => @kiln.push(entering)
+    (none, none) => @kiln.push_gap()
+  }
+
   @log.insert(0, load.map(entering => Logged { load: entering }))
-  if load is not none {
+  if load is some(entering) {
     snapshot = @snapshot(0)
+    expect snapshot.ware == Ware {
+      surface_celsius: entering.celsius,
+      core_celsius: entering.celsius,
+      moisture_percent: entering.moisture_percent,
+      firing_minutes: handed_back?.history.latest.ware.firing_minutes else 0.0,
+    }
+
     if edit @log[0] is some(logged) { logged.add_second(snapshot) }
   }
 
@@ -203,14 +217,31 @@ fn Shift.push(edit self, load: Load?) {
   }
 }
 
+// Hands back one of the reports so far, and returns whether its load went in.
+fn Shift.hand_back(edit self, choice: u8) -> Bool {
+  if @reports.is_empty() { return false }
+  report = @reports[choice % @reports.size]
+  if report.verdict == :crack_risk {
+    before = screens(@kiln)
+    expect @kiln.push_again(report) fails :crack_risk_on_record
+    expect screens(@kiln) == before
+    return false
+  }
+
+  water = report.history.latest.ware.moisture_percent
+  @push(Load { ..report.history.load, celsius: hall_celsius, moisture_percent: water }, report)
+  true
+}
+
 // Works the steps, empties the kiln, and returns the reports.
 fn work(steps: [Step]) -> List<Report> {
-  var kiln = Kiln.new([zone(1), zone(1, 1250.0, 20_000.0), zone(1)], 20.0, 1.0)
+  var kiln = Kiln.new([zone(1), zone(1, 1250.0, 20_000.0), zone(1)], hall_celsius, 1.0)
   kiln.run(300)
-  var shift = Shift { kiln, log: [none, none, none], clock: 300 }
+  var shift = Shift { kiln, log: [none, none, none], clock: 300 }, handed_back = 0
   for id, step in steps {
     match step {
       :push(kind) => shift.push(load_of(kind, id))
+      :again(choice) => if shift.hand_back(choice) { handed_back += 1 }
       :gap => shift.push(none)
       :wait(seconds) => shift.wait(seconds)
       :stoppage => shift.wait(600)
@@ -229,11 +260,17 @@ fn work(steps: [Step]) -> List<Report> {
   }
 
   for _ in 0..length { shift.push(none) }
-  expect shift.reports.size == steps.count(step => step is :push(_))
+  expect shift.reports.size == steps.count(step => step is :push(_)) + handed_back
   shift.reports
 }
 
 test "each report agrees with a log of every second" (steps: Steps) { _ = work(steps) }
+
+// Few generated shifts get a report early enough to hand it back, so these begin with two.
+test "the log agrees when there are reports to hand back" (steps: Steps) {
+  opening: List<Step> = [:push(:tough), :push(:thick), :wait(100), :gap, :push(:thin), :gap]
+  _ = work(opening + [:again(0), :again(1)] + steps)
+}
 
 test "the log agrees on a shift that breaks every limit, and earns every verdict" {
   reports = work([
