@@ -249,6 +249,94 @@ static void every_cart_of_the_longest_kiln_gives_each_alarm_once(void) {
   tunnel_drop_Kiln(&kiln);
 }
 
+static tunnel_ReportOrNone push_again(tunnel_Kiln *kiln, const tunnel_Report *report) {
+  tunnel_ReportOrNoneOrRefusal pushed = tunnel_Kiln_push_again(kiln, report);
+  CHECK(pushed.kind == tunnel_ReportOrNoneOrRefusal_ok);
+  return pushed.ok;
+}
+
+// Whether the load's firing rounds to `minutes` at one decimal place.
+static bool has_firing(const tunnel_Report *report, double minutes) {
+  return fabs(report->history.latest.ware.firing_minutes - minutes) <= 0.05;
+}
+
+static void a_cart_from_a_cool_fire_comes_out_sound_the_second_time(void) {
+  tunnel_Kiln kiln = settled_works();
+  hold_zone_at(&kiln, FIRING, 1160);
+
+  tunnel_Report underfired[3];
+  int count = 0;
+  for (int64_t id = 121; id <= 180; id++) {
+    if (id == 127) hold_zone_at(&kiln, FIRING, 1200);
+    tunnel_ReportOrNone out = push(&kiln, basins(id));
+    CHECK(out.is_some);
+    if (out.value.verdict == tunnel_Verdict_underfired) {
+      CHECK(count < 3 && out.value.history.load.id == 102 + count);
+      underfired[count++] = out.value;
+    } else {
+      tunnel_drop_ReportOrNone(&out);
+    }
+    run(&kiln, PUSH_SECONDS);
+  }
+  CHECK(count == 3);
+
+  tunnel_ReportOrNone out = push_again(&kiln, &underfired[1]);
+  CHECK(out.is_some && out.value.history.load.id == 139);
+  for (int64_t id = 181; id <= 222; id++) {
+    tunnel_drop_ReportOrNone(&out);
+    run(&kiln, PUSH_SECONDS);
+    out = push(&kiln, basins(id));
+  }
+  CHECK(out.is_some && out.value.history.load.id == 103);
+  CHECK(out.value.verdict == tunnel_Verdict_sound && has_firing(&out.value, 109.4));
+  tunnel_drop_ReportOrNone(&out);
+  tunnel_drop_Kiln(&kiln);
+
+  // The reports are still the trainer's, whole.
+  const double minutes[] = {29.9, 28.8, 28.8};
+  for (int i = 0; i < count; i++) {
+    const tunnel_History *history = &underfired[i].history;
+    CHECK(underfired[i].verdict == tunnel_Verdict_underfired);
+    CHECK(has_firing(&underfired[i], minutes[i]) && history->departures.size == 42);
+    CHECK(history->breaches.data[0].limit == tunnel_Limit_too_little_firing);
+    tunnel_drop_Report(&underfired[i]);
+  }
+}
+
+static void a_cracked_or_mistyped_report_is_refused_and_the_kiln_goes_on(void) {
+  tunnel_Kiln kiln = settled_works();
+  run(&kiln, 180 * 60);
+  tunnel_Report cracked = report_of(&kiln, 97);
+  tunnel_Report mistyped = {.history = {.load = basins(1), .latest.ware.firing_minutes = NAN}};
+  CHECK(tunnel_Kiln_push_again(&kiln, &cracked).failed.kind == tunnel_Refusal_crack_risk_on_record);
+  CHECK(tunnel_Kiln_push_again(&kiln, &mistyped).failed.kind == tunnel_Refusal_impossible_firing);
+  tunnel_drop_Report(&cracked);
+
+  tunnel_ReportOrNone out = tunnel_Kiln_push_gap(&kiln);
+  CHECK(out.is_some && out.value.history.load.id == 98);
+  tunnel_drop_ReportOrNone(&out);
+  tunnel_drop_Kiln(&kiln);
+}
+
+static void every_cart_of_the_longest_kiln_goes_round_again_in_order(void) {
+  enum { LENGTH = 1000 };
+  tunnel_Zone zone = zones[FINAL_COOLING];
+  zone.positions = LENGTH;
+  tunnel_Kiln kiln = kiln_of(&zone, 1);
+  for (int64_t id = 0; id < LENGTH; id++) CHECK(!push(&kiln, basins(id)).is_some);
+
+  tunnel_ReportOrNone out = push(&kiln, basins(LENGTH));
+  for (int64_t pushes = 1; pushes <= 2 * LENGTH; pushes++) {
+    tunnel_ReportOrNone next = push_again(&kiln, &out.value);
+    tunnel_drop_ReportOrNone(&out);
+    out = next;
+    CHECK(out.is_some && out.value.history.load.id == pushes % (LENGTH + 1));
+    CHECK(out.value.history.departures.size == LENGTH);
+  }
+  tunnel_drop_ReportOrNone(&out);
+  tunnel_drop_Kiln(&kiln);
+}
+
 int main(void) {
   neighbors_are_judged_by_their_own_limits();
   a_typing_mistake_is_refused_and_the_kiln_goes_on();
@@ -257,5 +345,8 @@ int main(void) {
   margins_tell_a_bad_shock_from_a_slight_one();
   a_warning_comes_in_time_to_save_the_carts_in_the_fire();
   every_cart_of_the_longest_kiln_gives_each_alarm_once();
+  a_cart_from_a_cool_fire_comes_out_sound_the_second_time();
+  a_cracked_or_mistyped_report_is_refused_and_the_kiln_goes_on();
+  every_cart_of_the_longest_kiln_goes_round_again_in_order();
   return 0;
 }
