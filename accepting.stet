@@ -1,6 +1,7 @@
 // Which inputs a kiln has to accept. These are the terms of the claims in tunnel.stet, and none of
 // this runs. The ranges themselves are those in the `Setting` table.
 
+import ./cart { Report }
 import ./inputs { Burner, Limits, Load, Product, Setting, Zone }
 
 // No range has NaN in it.
@@ -52,4 +53,12 @@ pub spec fn is_valid_load(load: Load) -> Bool {
     and allows(:area_m2, load.area_m2)
     and allows(:celsius, load.celsius)
     and allows(:moisture_percent, load.moisture_percent)
+}
+
+pub spec fn is_valid_report(report: Report) -> Bool {
+  left = report.history.latest.ware
+  is_valid_load(report.history.load)
+    and 0.0 <= left.moisture_percent <= 100.0
+    and left.firing_minutes.is_finite()
+    and not left.firing_minutes < 0.0
 }

@@ -219,6 +219,11 @@ pub spec fn is_verdict(verdict: Verdict, breaches: [Breach]) -> Bool {
   }
 }
 
+// A trainer can change a report, so its verdict and its breaches may disagree. Either one counts.
+pub spec fn has_crack_risk(report: Report) -> Bool {
+  report.verdict == :crack_risk or is_verdict(:crack_risk, report.history.breaches)
+}
+
 // The report is of this cart, and has every limit that it broke, inside or at the exit, and no
 // other.
 pub spec fn is_fair(report: Report, cart: Cart) -> Bool {

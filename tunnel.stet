@@ -4,7 +4,8 @@
 must only panic explicitly
 
 import ./accepting {
-  allows, is_valid_burner, is_valid_layout, is_valid_load, is_valid_zone, positions_in,
+  allows, is_valid_burner, is_valid_layout, is_valid_load, is_valid_report, is_valid_zone,
+  positions_in,
 }
 import ./air { Reading }
 import ./alarming {
@@ -14,8 +15,9 @@ import ./alarming {
 import ./alarms { Alarm, AlarmKind, Distances, Watch }
 import ./cart { Cart, History, Report }
 import ./inputs { Burner, Load, Refusal, Setting, Zone }
-import ./judging { continues, is_fair, stage_of }
+import ./judging { continues, has_crack_risk, is_fair, stage_of }
 import ./limits { Limit }
+import ./ware { Ware }
 
 // The kiln and all that's in it.
 pub type Kiln {
@@ -188,8 +190,46 @@ export fn Kiln.push(edit self, load: Load) -> Report? fails Refusal {
 // only read, and is still the caller's to free. One with a crack risk is refused, since no later
 // firing may erase that.
 export fn Kiln.push_again(edit self, report: Report) -> Report? fails Refusal {
+  claim succeeds == (is_valid_report(report) and not has_crack_risk(report))
   claim if fails { identical(self, old self) }
   claim if succeeds { is_pushed(@carts, old @carts, result) }
+  claim if succeeds { have_given_the_same(@carts, old @carts, 1) }
+  claim identical(self, Kiln { ..old self, carts: @carts })
+
+  // It's the same load at the hall's temperature, with exactly the water and firing that it had.
+  claim if succeeds {
+    @carts[0] is some(first)
+      and identical(first.history.latest.ware, Ware {
+        ..report.history.latest.ware,
+        surface_celsius: @hall_celsius,
+        core_celsius: @hall_celsius,
+      })
+      and identical(first.history.load, Load {
+        ..report.history.load,
+        celsius: first.history.latest.ware.core_celsius,
+        moisture_percent: first.history.latest.ware.moisture_percent,
+      })
+  }
+
+  // It's a new cart. Its past begins now, and its breaches and margins can only come from that.
+  claim if succeeds {
+    @carts[0] is some(first)
+      and first.history.entered_at == @clock
+      and identical(first.past, [first.history.latest])
+      and first.history.departures.is_empty()
+      and first.given.is_empty()
+  }
+
+  // The harm: a load that was scrapped for a crack risk gets a clean record.
+  claim if report.verdict == :crack_risk { fails }
+
+  // The harm: a load that has had too much firing already gets a clean record.
+  claim if succeeds
+      and report.history.latest.ware.firing_minutes
+        > report.history.load.product.limits.max_firing_minutes {
+    @carts[0] is some(first)
+      and first.history.breaches.any(breach => breach.limit == :too_much_firing)
+  }
 
   report.check()
   left = report.history.latest.ware
