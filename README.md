@@ -4,7 +4,7 @@ A library that pushes carts of ceramic basins through a tunnel kiln, for a train
 trainer gives it zones, loads, limits and push times. It carries hot air against the carts, and
 tracks each load's surface and core temperatures, drying and firing. Each cart emerges with a
 verdict, its firing curve, its margins, and the place where it first broke each limit. Alarms can stop
-a run as a load nears a limit.
+a run as a load nears a limit, and a load can be sent through again.
 
 ## Try it
 
@@ -65,6 +65,7 @@ The first carts come out spoiled, since nothing ahead of them has warmed the coo
 |-|-|
 | `new` | Makes a cold, empty kiln. Position 0 is the entrance |
 | `push`, `push_gap` | Moves every cart along, and returns the report of one that leaves |
+| `push_again` | Pushes in the load of a report, with the firing and water that it left with |
 | `run` | Lets seconds pass. A stoppage is a long run between pushes |
 | `watch` | Lets seconds pass until an alarm is due, and gives the alarms |
 | `set_alarm`, `clear_alarm` | Turns a limit's alarm on with a warning distance, changes it, or turns it off |
@@ -125,6 +126,25 @@ hosts/c/trainer.c shows how to see a whole stoppage out.
 `run` and the pushes never stop for alarms or use them up. A cart that leaves takes its ungiven alarms
 with it.
 
+## Sending a load through again
+
+`tunnel_Kiln_push_again(kiln, &report)` takes a report, from any time or any kiln, in place of a new
+load. It moves the carts and returns the one that leaves, just as `push` does. It only reads the report,
+which is still yours to keep and to free.
+
+The load has the same id, product, dry mass and area, and the water and firing that it left with. Its
+surface and core start at this kiln's hall temperature. It's a new cart, so its entry time, firing curve,
+breaches, margins and alarms start afresh. Both firing limits go by its total firing. So an underfired
+load can come out sound, and one that has had too much firing breaks that limit again as it enters. Its
+new report's `history.load` has the temperature and water that it went in with this time.
+
+| A report is refused if | Refusal |
+|-|-|
+| Its load has a figure that `push` would refuse | The same as `push` gives |
+| The water that it left with is outside 0 to 100 | `out_of_range`, for `moisture_percent` |
+| Its firing is negative, or isn't a finite number | `impossible_firing` |
+| It has a crack risk, which no later firing may erase | `crack_risk_on_record` |
+
 ## Limits of the model
 
 - It's a model for training, and hasn't been checked against a real kiln. Its water takes heat only to
@@ -152,10 +172,13 @@ with it.
   are all between those two breaks a limit, the report lists it.
 - A report lists each limit that was broken, once, with the second and the position at which it was
   first broken, earliest first. It lists no others, and its verdict is the worst of them.
-- A load starts at the temperature and moisture that it was given, and its firing curve has it as it
-  left each position.
-- No breach or point of a curve is ever erased or changed, and a recorded crack risk is always the
-  verdict.
+- A new load starts unfired, at the temperature and moisture that it was given. A cart's firing curve
+  has its load as it left each position.
+- A load that's handed back is the same load at the hall's temperature, with exactly the firing and the
+  water that it left with. It's a new cart, which is judged as any other is, and it moves the other
+  carts as a push does. If it has had too much firing already, that's on its record as it enters.
+- No breach or point of a cart's curve is ever erased or changed, and a recorded crack risk is always the
+  verdict. A report that has one can't be handed back.
 - A margin is the least room that the load has had, from the first second in which it had so little,
   and there's none until the limit applies. It's negative exactly when its limit is on record as
   broken, and never gets better. So a cart is sound exactly when none of its margins is negative.
@@ -165,7 +188,8 @@ with it.
 - A watched run leaves the kiln just as `run` would have after the same seconds, apart from the record
   of which alarms have been given.
 - A call is refused exactly when a number is outside its range, the firing limits are crossed, the
-  zone, position or alarm doesn't exist, or the time is negative. A refused call changes nothing.
+  zone, position or alarm doesn't exist, the time is negative, or a report has a crack risk. A refused
+  call changes nothing.
 - A new kiln has the zones, hall and airflow that it was given, and its alarms are off. `set_burner`
   changes only that zone's burners, `set_airflow` only the fan, `set_alarm` and `clear_alarm` only that
   alarm, and a push only the carts. `run` changes no setting, and moves the clock on by just the seconds
@@ -186,6 +210,7 @@ so its header calls them all unproved.
   them with textbook answers for two products, with the steam tables, and with a finer solution for
   generated kilns and loads, thin and wet ones among them. They also try the ends of every range.
   None of it has been compared with a real kiln.
+- That a later pass adds to the firing that a load went in with, and goes on drying it.
 - That energy balances, that burners stay within their power, and that the air carries heat only
   toward the entrance.
 - That it makes no difference how time is split between calls to `run`.
@@ -199,4 +224,5 @@ so its header calls them all unproved.
 
 The overflow of the clocks, after two billion years, and of a cart's position. Either would stop the
 call, and so would running out of memory, or a limit, verdict, kind of alarm or refusal from C that's
-none of its cases.
+none of its cases. So would a report from C with a second or a position that's negative or above 2^56,
+which no kiln gives.
