@@ -163,43 +163,55 @@ new report's `history.load` has the temperature and water that it went in with t
 
 ## What's proved
 
+Order and judging:
 - A push moves every cart along by one position and reports the one that was last, and no other call
   moves a cart. So carts leave in the order they entered.
 - A load is judged against its own product's limits as it enters and through every second, including
-  stoppages, and against the last two limits as it leaves. Each limit is broken exactly when the table
-  and the rule below it say.
-- A load can't step over a limit between one second and the next. If a state whose figures and spread
-  are all between those two breaks a limit, the report lists it.
+  stoppages, and for `hot_exit` and `too_little_firing` as it leaves. Each limit is broken exactly when
+  the table of limits and the rule below it say.
+- A load can't step over a limit between one second and the next, as by jumping the quartz band with
+  its spread too wide.
 - A report lists each limit that was broken, once, with the second and the position at which it was
   first broken, earliest first. It lists no others, and its verdict is the worst of them.
-- A new load starts unfired, at the temperature and moisture that it was given. A cart's firing curve
-  has its load as it left each position.
-- A load that's handed back is the same load at the hall's temperature, with exactly the firing and the
-  water that it left with. It's a new cart, which is judged as any other is, and it moves the other
-  carts as a push does. If it has had too much firing already, that's on its record as it enters.
+- A cart's firing curve has its load as it left each position.
 - No breach or point of a cart's curve is ever erased or changed, and a recorded crack risk is always the
-  verdict. A report that has one can't be handed back.
-- A margin is the least room that the load has had, from the first second in which it had so little,
-  and there's none until the limit applies. It's negative exactly when its limit is on record as
-  broken, and never gets better. So a cart is sound exactly when none of its margins is negative.
+  verdict.
+
+Loads going in:
+- A new load starts unfired, at the temperature and moisture that it was given.
+- A load that's handed back is the same load at the hall's temperature, with exactly the firing and the
+  water that it left with. It moves the other carts as a push does, and is judged as any other is. If it
+  has had too much firing already, that's on its record as it enters.
+- A report that has a crack risk can't be handed back.
+
+Margins and alarms:
+- A margin is the least room that the cart has had, and shows the first second in which it was that low.
+  There's none until the limit applies. It's negative exactly when its limit is on record as broken, and
+  never gets better. So a report is sound exactly when none of its margins is negative.
 - A watched run never runs past an alarm that's due, and only stops early for one. It gives all that are
-  due and no others, in order, and never one that the cart has given before. Ordinary runs, pushes and
-  controls use none up.
+  due and no others, in order, and never one that the cart has given before. No other call uses one up.
 - A watched run leaves the kiln just as `run` would have after the same seconds, apart from the record
   of which alarms have been given.
-- A call is refused exactly when a number is outside its range, the firing limits are crossed, the
+
+Settings and refusals:
+- A call is refused exactly when a number is outside its range, the least firing is above the most, the
   zone, position or alarm doesn't exist, the time is negative, or a report has a crack risk. A refused
   call changes nothing.
-- A new kiln has the zones, hall and airflow that it was given, and its alarms are off. `set_burner`
-  changes only that zone's burners, `set_airflow` only the fan, `set_alarm` and `clear_alarm` only that
-  alarm, and a push only the carts. `run` changes no setting, and moves the clock on by just the seconds
-  that it's given.
+- A new kiln has the zones, hall and airflow that it was given, and its alarms are off.
+- `set_burner` changes only that zone's burners, `set_airflow` only the fan, `set_alarm` and
+  `clear_alarm` only that alarm, and a push only the carts. `run` changes no setting, and moves the clock
+  on by just the seconds that it's given.
+
+What's proved of breaches, verdicts, margins and alarms holds for one pass through the kiln. A load
+that's handed back is a new cart, and the kiln knows only the report that it's given. So a load that was
+`too_hot` can come out sound the next time. So can one that has cracked, if you hand back a report from
+before it did.
 
 The proofs stop at the physics. They show that a load is judged rightly on the temperatures, water
-and firing that the model gives it, and say nothing of whether those are right, or of a peak that
-comes and goes within one second. They take the ranges from the `Setting` table in inputs.stet.
-They're about the Stet source, and hold while the C caller keeps to the duties at the top of
-tunnel.h.
+and firing that the model gives it. They don't show that those are right, or that they follow the burners
+and the fan, and they say nothing of a peak that comes and goes within one second. They take the ranges
+from the `Setting` table in inputs.stet. They're about the Stet source, and hold while the C caller keeps
+to the duties at the top of tunnel.h.
 
 The header from `stet release` lists the claims on each call as proved. `stet build` skips the proofs,
 so its header calls them all unproved.
@@ -222,7 +234,8 @@ so its header calls them all unproved.
 
 ## What's checked at run time
 
-The overflow of the clocks, after two billion years, and of a cart's position. Either would stop the
-call, and so would running out of memory, or a limit, verdict, kind of alarm or refusal from C that's
-none of its cases. So would a report from C with a second or a position that's negative or above 2^56,
-which no kiln gives.
+Each of these aborts the C program, unless it makes the call inside `tunnel_TRY`:
+- The overflow of the clocks, after two billion years, or of a cart's position.
+- Running out of memory.
+- A limit, verdict, kind of alarm or refusal from C that's none of its cases.
+- A report from C with a second or a position that's negative or above 2^56, which no kiln gives.
