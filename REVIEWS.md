@@ -41,3 +41,61 @@ These follow from limits of the model that the owner has settled already:
    1,200 C. Its spread reads 53.7, where the finer solution gives 63.2.
 7. With a `dry_percent` of 0, all of the first 78 carts from the sample works are crack risks. Cart 103
    breaks `steam` with 0.00000002% of water.
+
+## 2027-01-07, at 22136d3: one bug, with a very light lining
+
+The review above covered judging, so this one tried the air, the C boundary and the trainer's drills. All
+were from C, against the released library:
+- 5,400 random kilns of three positions, with linings of 0.05 to 2,000 kJ per degree, against a separate
+  solution in steps of 10 ms or less. Peak temperatures were within 0.5%. The worst spread was a quartz
+  spread of 34 against 23, in an 8 mm wall with a lining of 4, and I didn't find out why.
+- The sample works through gaps and a stoppage, where spreads were within 1.2 degrees of that solution,
+  and an empty kiln against its exact steady state.
+- 2,000 shifts, each repeated with one change: zones split up, every size doubled, other ids, other
+  limits, an idle start, the handle moved, refused calls in between, or the caller's own floating-point
+  mode. The firing curves were the same to the bit.
+- A report that outlives its kiln, is overwritten by the call that takes it, or is freed on another
+  thread. Also `tunnel_TRY` under 200 caps on memory, every refusal's message, and the header as C99 and
+  C++. The address and undefined-behavior sanitizers were clean.
+- Stoppages of 14 days. A day took 0.3 to 0.4 seconds, or 2 once the kiln had cooled to a hall of 0 C.
+
+### Bug
+1. **With a very light lining, the air jumps by hundreds of degrees every second, and a verdict can be
+   wrong.** A lining of 0 is refused with "must be from 0.001", so 0.001 is what a crew would type to
+   leave the lining out. The sample works doesn't show this, even with that lining. Below, the hall is at
+   20 C, the walls lose nothing, and each zone has one position and a lining of 0.001.
+   - **The reading.** Make one zone, with a setpoint of 1,200 C, 1,000 kW and the fan off. Push the sample
+     basin, and run a second at a time. A steady burner under a slowly warming load should give air that
+     rises smoothly: 795, 796, 797 and 797 C in seconds 19 to 22, at 1,000 kW. `reading_at` gives **1,200,
+     461, 1,200 and 467**, and the burner drops to about 900 kW every other second. The air is still over
+     20 degrees out in second 70. With a lining of 0.1, it gives 1,190, 495, 1,172 and 511.
+   - **The verdict.** Make two zones, with the fan at 0.1. The first has its burners off, and the second
+     has a setpoint of 2,000 C and 1,500 kW. Push the tough basin. Then push another, changed to a 2 mm
+     wall, 4 kg, 2 m2, a heating spread of 20 and no least firing. Run for 100 seconds, and push two gaps.
+     The second load's widest spread should be 17.0, so it's sound. It's reported as a **crack risk**, for
+     `heating_shock` with a spread of 22.3. NOTES.md's rule 4 blames no cart for a limit that it kept, and
+     README.md only has a spread read high for a wet load. With a lining of 1, it's sound.
+
+   The right answers come from the separate solution. The library gives them too in slow motion, with
+   the linings, masses, drying time and seconds all multiplied by 1,000.
+
+### For the owner to decide
+The first three are sizes of limits that the owner has settled, and that README.md understates or omits.
+
+1. **A real wall has a wider spread than the model's two halves.** In a sudden change of air, the sample
+   basin's spread reads 8 to 14% below that of a slab solved in 40 layers. From 20 C into 1,200 C it's 650,
+   against 755. README.md's "under 1% low" for that blast is only the error of the step.
+2. **The step can hide more than README.md's 6% for a 4 mm wall.** Push the tough basin at 1,200 C, with a
+   4 mm wall, 80 kg, a cooling spread of 50 and no least firing. The kiln is one cold position, with a
+   lining of 3, a loss of 8 and no burner or fan. After 100 seconds it's sound, with a spread of 43. Finer
+   steps give 57, which is a crack risk.
+3. **The step decides a verdict in the trainer's own drill.** After `stoppage 180`, cart 116 is sound with
+   a cooling spread of 69.9, as the ticket on margins asks. Finer steps give 70.4, which is a crack risk.
+4. **A drill can end while carts are still being spoiled, and doesn't say so.** `stoppage 600` reports up
+   to cart 138, but `alarms 600` shows that carts 139 to 153 break `quartz_shock` too. `gap 8` also ends on
+   a spoiled cart.
+5. **The quartz alarm gives the crew almost no notice.** In `alarms 180`, 17 carts break that limit. Nine
+   give no warning, as README.md allows, and the other eight give 3 to 6 seconds.
+6. **`tunnel_TRY` saves the program, but not the kiln.** After `set_alarm` with a limit of 8 is stopped
+   inside it, the next call on that kiln gives `tunnel_HEAP_LOST`. README.md offers it as the way to avoid
+   an abort, and doesn't say that the shift is lost.
