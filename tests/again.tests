@@ -196,13 +196,20 @@ test "a second firing can't erase a crack risk" {
   expect screens(kiln) == before
 }
 
-test "a load that was too hot starts afresh, and only its first report shows it" {
-  var kiln = firing_kiln()
-  kiln.set_burner(0, Burner { setpoint_celsius: 1240.0, max_kw: 1e6 })
-  first = finish(edit kiln, 900)
-  expect first.history.breaches.map(breach => breach.limit) == [:too_hot, :too_little_firing]
+fn fired(load: Load, celsius: F64, seconds: Int) -> Report {
+  var kiln = kiln_held_at(celsius, 1)
+  _ = kiln.push(load)
+  finish(edit kiln, seconds)
+}
 
-  var cooler = kiln_held_at(1200.0, 1)
-  _ = cooler.push_again(first)
-  expect finish(edit cooler, 3600).verdict == :sound and first.verdict == :overfired
+test "a second firing can't mend a load that has slumped" {
+  slumped = fired(tough_basins(5), 1240.0, 900)
+  expect slumped.verdict == :overfired
+  expect slumped.history.breaches.map(breach => (breach.limit, breach.at.second))
+    == [(:too_hot, 612), (:too_little_firing, 901)]
+
+  var kiln = firing_kiln()
+  before = screens(kiln)
+  expect kiln.push_again(slumped) fails _
+  expect screens(kiln) == before
 }
