@@ -223,6 +223,14 @@ export fn Kiln.push_again(edit self, report: Report) -> Report? fails Refusal {
   // The harm: a load that was scrapped for a crack risk gets a clean record.
   claim if report.verdict == :crack_risk { fails }
 
+  // The harm: damage that no firing can mend is left off the new record. Only the two firing limits
+  // may be left behind, since they're judged again on the load's total.
+  claim if succeeds {
+    every breach in report.history.breaches {
+      breach.limit is :too_little_firing | :too_much_firing
+    }
+  }
+
   // The harm: a load that has had too much firing already gets a clean record.
   claim if succeeds
       and report.history.latest.ware.firing_minutes
