@@ -1,14 +1,7 @@
 # Notes
 
 ## Open questions
-1. Should a load with a crack risk be let through again? The ticket starts a handed-back load's
-   breaches afresh, so a good second firing would call it sound, against rule 3 and SPEC.md. The rule
-   stands, so such a report is refused. The other way to keep it is to take the load, and carry the
-   crack risk into its next report, which would then have a verdict that none of its own breaches or
-   margins explains.
-2. Should a load that has been too hot stay overfired? Its breaches start afresh, as the ticket says,
-   so it can come out sound, though it may have slumped. Only its earlier report shows that. If
-   SPEC.md's "whole history" means every pass, it should be treated as a crack risk is.
+None.
 
 ## Rules that must always hold
 1. Carts leave in exactly the order they entered. A push moves each one along by one position, and
@@ -27,6 +20,8 @@
    seconds give.
 10. A load that's handed back starts with exactly the firing and the water that it left with.
 11. Handing a load back moves the other carts just as a push does.
+12. A load whose report shows that it was too hot, or at risk of cracking, is never taken back with
+    that report.
 
 ## Other rules
 - Time passes in whole seconds, and a push takes none. Two pushes in the same second are allowed.
@@ -47,7 +42,8 @@
   fast at 60 C, and 4.72 times at 150 C.
 - The two exit limits have no alarm, so turning one off is refused, just as turning it on is.
 - A report may be handed back any number of times, even while its load is in a kiln or after a later
-  pass has spoiled it. Each time makes a new cart, and the kiln goes only by that report.
-- A report has a crack risk if its verdict or any of its breaches says so. A bad figure is given as
-  the reason for a refusal before a crack risk is.
+  pass has spoiled it. Each time makes a new cart, and the kiln goes only by that report. Knowing which
+  is a load's latest is the trainer's job.
+- A report has a crack risk if its verdict or any of its breaches says so, and was too hot if one of its
+  breaches says so. Its margins and its firing curve aren't judged again.
 - A report is refused for a bad temperature or water in its load, even though both are replaced.

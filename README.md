@@ -144,6 +144,9 @@ new report's `history.load` has the temperature and water that it went in with t
 | The water that it left with is outside 0 to 100 | `out_of_range`, for `moisture_percent` |
 | Its firing is negative, or isn't a finite number | `impossible_firing` |
 | It has a crack risk, which no later firing may erase | `crack_risk_on_record` |
+| It lists `too_hot` as broken, since slumped ware doesn't recover | `too_hot_on_record` |
+
+The first row that applies is the reason that's given.
 
 ## Limits of the model
 
@@ -182,7 +185,8 @@ Loads going in:
 - A load that's handed back is the same load at the hall's temperature, with exactly the firing and the
   water that it left with. It moves the other carts as a push does, and is judged as any other is. If it
   has had too much firing already, that's on its record as it enters.
-- A report that has a crack risk can't be handed back.
+- A report that has a crack risk, or lists `too_hot` as broken, can't be handed back. One that's taken
+  lists no broken limit but the two on firing.
 
 Margins and alarms:
 - A margin is the least room that the cart has had, and shows the first second in which it was that low.
@@ -195,17 +199,16 @@ Margins and alarms:
 
 Settings and refusals:
 - A call is refused exactly when a number is outside its range, the least firing is above the most, the
-  zone, position or alarm doesn't exist, the time is negative, or a report has a crack risk. A refused
-  call changes nothing.
+  zone, position or alarm doesn't exist, the time is negative, or a report has a crack risk or was too
+  hot. A refused call changes nothing.
 - A new kiln has the zones, hall and airflow that it was given, and its alarms are off.
 - `set_burner` changes only that zone's burners, `set_airflow` only the fan, `set_alarm` and
   `clear_alarm` only that alarm, and a push only the carts. `run` changes no setting, and moves the clock
   on by just the seconds that it's given.
 
 What's proved of breaches, verdicts, margins and alarms holds for one pass through the kiln. A load
-that's handed back is a new cart, and the kiln knows only the report that it's given. So a load that was
-`too_hot` can come out sound the next time. So can one that has cracked, if you hand back a report from
-before it did.
+that's handed back is a new cart, and the kiln knows only the report that it's given. So a load that has
+slumped or cracked can come out sound, if you hand back a report from before it did.
 
 The proofs stop at the physics. They show that a load is judged rightly on the temperatures, water
 and firing that the model gives it. They don't show that those are right, or that they follow the burners

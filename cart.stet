@@ -53,10 +53,12 @@ pub fn Report.check(self) fails Refusal {
   Setting.moisture_percent.check(left.moisture_percent)
   if not 0.0 <= left.firing_minutes < F64.infinity() { fail :impossible_firing }
 
-  // A new cart's record starts afresh, so a good second firing would erase the crack risk.
+  // A new cart's record starts afresh, so a good second firing would erase these.
   if @verdict == :crack_risk or verdict_of(@history.breaches) == :crack_risk {
     fail :crack_risk_on_record
   }
+
+  if @history.breaches.any(breach => breach.limit == :too_hot) { fail :too_hot_on_record }
 }
 
 pub type Cart {

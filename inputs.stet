@@ -110,6 +110,7 @@ pub type Refusal =
   | no_such_alarm
   | impossible_firing
   | crack_risk_on_record
+  | too_hot_on_record
 
 // Says what was wrong, in words for a screen.
 export fn Refusal.message(self) -> Text {
@@ -122,6 +123,7 @@ export fn Refusal.message(self) -> Text {
     :no_such_alarm => "a limit that's judged at the exit has no alarm"
     :impossible_firing => "firing_minutes must be a finite number, and not negative"
     :crack_risk_on_record => "a load with a crack risk can't be sent through again"
+    :too_hot_on_record => "a load that has been too hot can't be sent through again"
   }
 }
 

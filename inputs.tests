@@ -69,6 +69,7 @@ test Refusal.message {
   :no_such_alarm         => "a limit that's judged at the exit has no alarm"
   :impossible_firing     => "firing_minutes must be a finite number, and not negative"
   :crack_risk_on_record  => "a load with a crack risk can't be sent through again"
+  :too_hot_on_record     => "a load that has been too hot can't be sent through again"
 }
 
 // The claims take the ranges from the table, so this says what the ranges are for.

@@ -224,6 +224,10 @@ pub spec fn has_crack_risk(report: Report) -> Bool {
   report.verdict == :crack_risk or is_verdict(:crack_risk, report.history.breaches)
 }
 
+pub spec fn was_too_hot(report: Report) -> Bool {
+  any breach in report.history.breaches { breach.limit == :too_hot }
+}
+
 // The report is of this cart, and has every limit that it broke, inside or at the exit, and no
 // other.
 pub spec fn is_fair(report: Report, cart: Cart) -> Bool {

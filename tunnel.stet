@@ -15,7 +15,7 @@ import ./alarming {
 import ./alarms { Alarm, AlarmKind, Distances, Watch }
 import ./cart { Cart, History, Report }
 import ./inputs { Burner, Load, Refusal, Setting, Zone }
-import ./judging { continues, has_crack_risk, is_fair, stage_of }
+import ./judging { continues, has_crack_risk, is_fair, stage_of, was_too_hot }
 import ./limits { Limit }
 import ./ware { Ware }
 
@@ -187,10 +187,11 @@ export fn Kiln.push(edit self, load: Load) -> Report? fails Refusal {
 
 // Pushes in the load of a report, from any time or any kiln, as `push` does a new one. It's a new
 // cart, at this hall's temperature, with the water and the firing that it left with. The report is
-// only read, and is still the caller's to free. One with a crack risk is refused, since no later
-// firing may erase that.
+// only read, and is still the caller's to free. A load that has a crack risk or has been too hot is
+// refused, since no later firing can mend it.
 export fn Kiln.push_again(edit self, report: Report) -> Report? fails Refusal {
-  claim succeeds == (is_valid_report(report) and not has_crack_risk(report))
+  claim succeeds
+    == (is_valid_report(report) and not has_crack_risk(report) and not was_too_hot(report))
   claim if fails { identical(self, old self) }
   claim if succeeds { is_pushed(@carts, old @carts, result) }
   claim if succeeds { have_given_the_same(@carts, old @carts, 1) }

@@ -210,6 +210,29 @@ test "a second firing can't mend a load that has slumped" {
 
   var kiln = firing_kiln()
   before = screens(kiln)
-  expect kiln.push_again(slumped) fails _
+  relabeled = Report { ..slumped, verdict: :sound }
+  expect kiln.push_again(each(slumped, relabeled)) fails :too_hot_on_record
   expect screens(kiln) == before
+}
+
+test "a bad figure is the first reason given, then a crack risk, and then having been too hot" {
+  (slumped, cracked) = (fired(tough_basins(5), 1240.0, 900), fired(basins(5), 1240.0, 2100))
+  expect cracked.history.breaches.any(breach => breach.limit == :too_hot)
+
+  var kiln = sealed_kiln(1)
+  expect kiln.push_again(left_with(each(slumped, cracked), 0.0, -1.0)) fails :impossible_firing
+  expect kiln.push_again(cracked) fails :crack_risk_on_record
+}
+
+test "a load that was only fired too long, or was exactly at its peak, is taken" {
+  var kiln = firing_kiln()
+  overfired = finish(edit kiln, 12_000)
+  expect overfired.verdict == :overfired and firing(overfired.history).round_to(1) == 185.7
+  _ = kiln.push_again(overfired)
+  expect first_cart(kiln).breaches.map(breach => (breach.limit, breach.at.second))
+    == [(:too_much_firing, 12_001)]
+
+  at_its_peak = fired(Load { ..tough_basins(6), celsius: 1230.0 }, 1200.0, 0)
+  expect at_its_peak.verdict == :underfired
+  expect kiln.push_again(at_its_peak) succeeds
 }

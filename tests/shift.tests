@@ -221,9 +221,15 @@ fn Shift.push(edit self, load: Load?, handed_back: Report? = none) {
 fn Shift.hand_back(edit self, choice: u8) -> Bool {
   if @reports.is_empty() { return false }
   report = @reports[choice % @reports.size]
-  if report.verdict == :crack_risk {
+  is_cracked = report.verdict == :crack_risk
+  if is_cracked or report.history.breaches.any(breach => breach.limit == :too_hot) {
     before = screens(@kiln)
-    expect @kiln.push_again(report) fails :crack_risk_on_record
+    if is_cracked {
+      expect @kiln.push_again(report) fails :crack_risk_on_record
+    } else {
+      expect @kiln.push_again(report) fails :too_hot_on_record
+    }
+
     expect screens(@kiln) == before
     return false
   }
