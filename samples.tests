@@ -40,6 +40,18 @@ pub fn basins(id: Int) -> Load {
 
 pub fn dry_basins(id: Int) -> Load { Load { ..basins(id), moisture_percent: 0.0 } }
 
+pub fn tough_basins(id: Int) -> Load {
+  limits = Limits {
+    ..china.limits,
+    heating_spread: 3000.0,
+    cooling_spread: 3000.0,
+    quartz_spread: 3000.0,
+    exit_celsius: 2000.0,
+  }
+
+  Load { ..dry_basins(id), product: Product { ..china, limits } }
+}
+
 // A kiln of one zone that loses no heat, with its fan and its burners off.
 pub fn sealed_kiln(positions: Int) -> Kiln {
   Kiln.new([Zone { ..zone(positions), loss_watts_per_degree: 0.0 }], 20.0, 0.0)

@@ -1,22 +1,10 @@
 // Handing a load back, through the calls that a trainer has.
 
 import ../cart { History, Report }
-import ../inputs { Burner, Limits, Load, Product, Zone }
+import ../inputs { Limits, Load, Product, Zone }
 import ../limits { Limit }
-import ../samples { basins, china, dry_basins, kiln_held_at, screens, sealed_kiln, zone }
+import ../samples { basins, kiln_held_at, screens, sealed_kiln, tough_basins, zone }
 import ../tunnel { Kiln }
-
-fn tough_basins(id: Int) -> Load {
-  limits = Limits {
-    ..china.limits,
-    heating_spread: 3000.0,
-    cooling_spread: 3000.0,
-    quartz_spread: 3000.0,
-    exit_celsius: 2000.0,
-  }
-
-  Load { ..dry_basins(id), product: Product { ..china, limits } }
-}
 
 fn first_cart(kiln: Kiln) -> History { kiln.cart_at(0) else panic("it's a gap") }
 
