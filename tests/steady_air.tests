@@ -1,8 +1,9 @@
 // With steady settings and no push, the air follows its balance of heat without swinging.
 
-import ../inputs { Load, Zone }
+import random
+import ../inputs { Load, Product, Setting, Zone }
 import ../limits { Limit }
-import ../samples { basins, tough_basins, zone }
+import ../samples { basins, china, tough_basins, zone }
 import ../tunnel { Kiln }
 
 fn sealed_zone(lining_kj_per_degree: F64, setpoint_celsius: F64, max_kw: F64) -> Zone {
@@ -50,4 +51,81 @@ test "a thin load downwind of a light lining isn't blamed for a shock" {
   report = kiln.push_gap() else panic("it was pushed in")
   margin = report.history.margins[Int(Limit.heating_shock)] else panic("it always applies")
   expect report.verdict == :sound and (20.0 - margin.room).is_near(17.0, 1.0)
+}
+
+// Runs a kiln for a minute. The air may turn as its balance does, as when a hot, wet load warms it,
+// chills it and dries out. To turn in four seconds running is to swing.
+fn expect_no_swing(edit kiln: Kiln) {
+  var last_rises = List.filled(kiln.length(), 0.0), turns = List.filled(kiln.length(), 0)
+  for _ in 0..60 {
+    before = List.filled_by(kiln.length(), at => kiln.reading_at(at).air_celsius)
+    kiln.run(1)
+    for at, edit last_rise in last_rises {
+      rise = kiln.reading_at(at).air_celsius - before[at]
+      is_turn = rise * last_rise < 0.0 and min(rise.abs(), last_rise.abs()) > 1e-6
+      turns[at] = if is_turn { turns[at] + 1 } else { 0 }
+      expect turns[at] < 4
+      last_rise = rise
+    }
+  }
+}
+
+// Draws figures that are up to `decades` powers of ten from a usual one, within their ranges. A
+// swing goes by the ratios of the figures, so every scale has to be as likely as any other.
+type Figures { rng: random.Rng, decades: F64 }
+
+fn Figures.near(edit self, usual: F64, setting: Setting) -> F64 {
+  factor = F64(10.0).pow(@decades * (2.0 * @rng.float() - 1.0))
+  (usual * factor).clamp(setting.low, setting.high)
+}
+
+fn Figures.near_or_least(edit self, usual: F64, setting: Setting) -> F64 {
+  if @rng.below(3) == 0 { setting.low } else { @near(usual, setting) }
+}
+
+fn Figures.zone(edit self) -> Zone {
+  Zone {
+    ..zone(1, @near(2000.0, :setpoint_celsius), @near_or_least(1000.0, :max_kw)),
+    lining_kj_per_degree: @near_or_least(10.0, :lining_kj_per_degree),
+    loss_watts_per_degree: @near_or_least(8.0, :loss_watts_per_degree),
+  }
+}
+
+fn Figures.load(edit self) -> Load {
+  product = Product {
+    ..china,
+    wall_mm: @near(4.0, :wall_mm),
+    conductivity: @near(1.0, :conductivity),
+    specific_heat: @near(1000.0, :specific_heat),
+    drying_minutes: @near(5.0, :drying_minutes),
+  }
+
+  Load {
+    id: 1,
+    product,
+    dry_kg: @near(50.0, :dry_kg),
+    area_m2: @near(20.0, :area_m2),
+    celsius: @near_or_least(100.0, :celsius),
+    moisture_percent: @near_or_least(20.0, :moisture_percent),
+  }
+}
+
+fn Figures.loaded_kiln(edit self) -> Kiln {
+  zones = [@zone(), @zone(), @zone()]
+  (hall, fan) = (@near_or_least(20.0, :hall_celsius), @near_or_least(0.25, :air_kg_per_second))
+  var kiln = Kiln.new(zones, hall, fan)
+  for _ in zones {
+    kiln.run(@rng.below(3))
+    _ = kiln.push(@load())
+  }
+
+  kiln
+}
+
+test "the air doesn't swing, whatever the kiln and its loads" (seed: u32) {
+  for decades in [0.5, 1.0, 2.0, 4.0, 8.0] {
+    var figures = Figures { rng: random.new(seed), decades }
+    var kiln = figures.loaded_kiln()
+    expect_no_swing(edit kiln)
+  }
 }
