@@ -425,9 +425,13 @@ fn Kiln.tick(edit self) {
     edit reading = @readings[position]
     zone = @zones[reading.zone]
     if edit @carts[position] is some(standing) {
-      ware = standing.felt_by_air(reading.air_celsius)
-      reading.mix(zone, @hall_celsius, arriving, ware)
-      standing.spend_second(ware.joules_to_reach(reading.air_celsius))
+      joules = reading.mix_with_load(
+        zone,
+        @hall_celsius,
+        arriving,
+        celsius => standing.felt_by_air(celsius),
+      )
+      standing.spend_second(joules)
     } else {
       reading.mix(zone, @hall_celsius, arriving, none)
     }
