@@ -36,6 +36,12 @@ test "the air rises smoothly over a load that takes up more heat than the lining
   for at, celsius in right { expect (air[19 + at] / celsius).is_near(1.0, 0.01) }
 }
 
+test "the air rises smoothly over thin, wet ware that dries fast" {
+  product = Product { ..china, wall_mm: 2.0 }
+  load = Load { ..basins(1), product, dry_kg: 10.0, moisture_percent: 50.0 }
+  _ = rising_air(Zone { ..sealed_zone(0.001, 2000.0, 3000.0), loss_watts_per_degree: 2000.0 }, load)
+}
+
 test "a thin load downwind of a light lining isn't blamed for a shock" {
   var thin = Load { ..tough_basins(2), dry_kg: 4.0, area_m2: 2.0 }
   thin.product.wall_mm = 2.0
