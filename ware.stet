@@ -2,6 +2,7 @@
 
 import ./inputs { Load, Product }
 import ./pool { Pool }
+import ./search { Search }
 
 // The state of a load at one moment.
 pub data Ware {
@@ -28,6 +29,10 @@ const evaporation_kelvin = 4900.0
 
 // A kiln's air is damp, so ware doesn't dry below this, and drying can't cool it below this.
 const dew_point_celsius = 30.0
+
+// A second's drying goes by a temperature that's at most this far above where it leaves the core.
+// Beyond 18 degrees, a hotter core could dry so much faster that it ended up colder, and swing.
+const drying_lag_degrees = 5.0
 
 pub fn Ware.unfired(load: Load) -> Ware {
   Ware {
@@ -77,8 +82,24 @@ fn Ware.conduct(edit self, load: Load, joules: F64) {
 fn Ware.dry(edit self, load: Load) {
   if @moisture_percent == 0.0 or @core_celsius <= dew_point_celsius { return }
 
+  var search = Search.new(@core_celsius)
+  loop {
+    var dried = self
+    dried.dry_as_at(load, search.guess)
+    celsius = min(@core_celsius, dried.core_celsius + drying_lag_degrees)
+    if (celsius - search.guess).abs() <= 1e-9 {
+      self = dried
+      return
+    }
+
+    search.improve(celsius)
+  }
+}
+
+// Dries it for a second, at the rate for this temperature.
+fn Ware.dry_as_at(edit self, load: Load, celsius: F64) {
   boiling = 100.0 + zero_celsius_in_kelvin
-  kelvin = @core_celsius + zero_celsius_in_kelvin
+  kelvin = celsius + zero_celsius_in_kelvin
   speed = (evaporation_kelvin * (1.0 / boiling - 1.0 / kelvin)).exp()
   share = min(speed / (load.product.drying_minutes * 60.0), 1.0)
 

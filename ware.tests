@@ -166,3 +166,20 @@ test "the core gives up the heat of evaporation, by its own specific heat" {
   expect kg > 0.0 and ware.surface_celsius == 150.0
   expect ware.core_celsius.is_near(150.0 - kg * 2.26e6 / (125.0 * 800.0), 1e-9)
 }
+
+test "drying never leaves a hotter core the colder" {
+  product = Product {
+    ..china,
+    drying_minutes: each(0.1, 15.0, 1e4),
+    specific_heat: each(1.0, 1000.0),
+  }
+
+  load = Load { ..basins(1), product, moisture_percent: each(1.0, 20.0, 100.0) }
+  var colder = 0.0
+  for celsius in 0..=2000 {
+    var ware = Ware.unfired(Load { ..load, celsius: F64(celsius) })
+    ware.dry(load)
+    expect ware.core_celsius >= colder - 1e-9
+    colder = ware.core_celsius
+  }
+}
