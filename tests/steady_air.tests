@@ -42,6 +42,12 @@ test "the air rises smoothly over thin, wet ware that dries fast" {
   _ = rising_air(Zone { ..sealed_zone(0.001, 2000.0, 3000.0), loss_watts_per_degree: 2000.0 }, load)
 }
 
+test "the air rises smoothly over a surface that heats fast" {
+  product = Product { ..china, wall_mm: 1.0, conductivity: 2.3, specific_heat: 1700.0 }
+  load = Load { ..tough_basins(1), product, dry_kg: 290.0, area_m2: 14.0 }
+  _ = rising_air(Zone { ..sealed_zone(0.001, 2000.0, 9000.0), loss_watts_per_degree: 400.0 }, load)
+}
+
 test "a thin load downwind of a light lining isn't blamed for a shock" {
   var thin = Load { ..tough_basins(2), dry_kg: 4.0, area_m2: 2.0 }
   thin.product.wall_mm = 2.0
