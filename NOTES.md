@@ -1,7 +1,10 @@
 # Notes
 
 ## Open questions
-None.
+1. Is a brief wobble after a push a swing, under rule 13? It's taken not to be. The air may turn as its
+   balance does, as when a hot, wet load warms it, chills it and dries out. But where loads change by
+   hundreds of degrees within a second, the one-second step can add a turn, or a few downwind of several
+   such loads. They don't keep going. Only shorter steps would remove them.
 
 ## Rules that must always hold
 1. Carts leave in exactly the order they entered. A push moves each one along by one position, and
@@ -22,6 +25,7 @@ None.
 11. Handing a load back moves the other carts just as a push does.
 12. A load whose report shows that it was too hot, or at risk of cracking, is never taken back with
     that report.
+13. With steady settings and no push, the air never swings up and down from second to second.
 
 ## Other rules
 - Time passes in whole seconds, and a push takes none. Two pushes in the same second are allowed.

@@ -228,6 +228,8 @@ so its header calls them all unproved.
 - That a later pass adds to the firing that a load went in with, and goes on drying it.
 - That energy balances, that burners stay within their power, and that the air carries heat only
   toward the entrance.
+- That the air doesn't swing. In generated kilns and loads of every scale, it never turns in four seconds
+  running.
 - That it makes no difference how time is split between calls to `run`.
 - That how the alarms are set, and which have been given, has no effect on later temperatures, histories
   or verdicts. Generated shifts compare a watched kiln with a twin that has no alarms.

@@ -4,6 +4,7 @@
 import ./inputs { Zone }
 import ./pool { Pool }
 import ./search { Search }
+import ./ware { Surface }
 
 // What a control screen shows for one position.
 pub data Reading {
@@ -36,33 +37,36 @@ pub fn Reading.mix(edit self, zone: Zone, hall_celsius: F64, arriving: Pool, war
 }
 
 // Passes one second with a load standing here, and returns the joules that the load takes in.
-// `felt_at` gives the load as air of some temperature feels it. That has to be the air that ends
-// the second. Going by the air that began it, hot air would radiate too much and end up cold, and
+// How readily it does so goes by the air and its surface as the second ends, so that has to be
+// searched for. Going by how they began it, hot air would radiate too much and end up cold, and
 // cold air too little and end up hot, by turns.
 pub fn Reading.mix_with_load(
   edit self,
   zone: Zone,
   hall_celsius: F64,
   arriving: Pool,
-  felt_at: fn(F64) -> Pool,
+  surface: Surface,
 ) -> F64 {
-  var search = Search.new(@air_celsius)
+  began_at = @air_celsius
+  at_start = surface.felt_by_air(began_at)
+  var search = Search.new(at_start.joules_per_degree, 0.0, surface.load.joules_per_degree)
   loop {
-    ware = felt_at(search.guess)
-    var mixed = self
-    mixed.mix(zone, hall_celsius, arriving, ware)
-    if (mixed.air_celsius - search.guess).abs() <= near_enough(zone, ware) {
-      self = mixed
-      return ware.joules_to_reach(@air_celsius)
-    }
+    ware = Pool { ..at_start, joules_per_degree: search.guess }
+    @air_celsius = began_at
+    @mix(zone, hall_celsius, arriving, ware)
+    joules = ware.joules_to_reach(@air_celsius)
 
-    search.improve(mixed.air_celsius)
+    // Air that's held still can't swing.
+    moved_degrees = (@air_celsius - began_at).abs()
+    if joules == 0.0 or (ware == at_start and moved_degrees <= 1e-9) { return joules }
+
+    // Nor can it be turned by an error of a hundredth of the heat that moved it. Allowing that much
+    // lets the first guess stand in the usual kiln, whose lining is heavy.
+    slack_joules = 0.01 * zone.lining_kj_per_degree * 1000.0 * moved_degrees
+    slack = slack_joules / (@air_celsius - ware.celsius).abs()
+    at_end = surface.felt_after(@air_celsius, joules).joules_per_degree
+    answer = at_start.joules_per_degree.clamp(at_end - slack, at_end + slack)
+    if search.is_done(answer) { return joules }
+    search.improve(answer)
   }
-}
-
-// Returns by how many degrees a guess at the air may be out. Each one changes the load's heat by
-// about three times its `joules_per_degree` at most, so a lining that takes ten times as much damps
-// the error out. That's the usual kiln, and it seldom needs a second guess.
-fn near_enough(zone: Zone, ware: Pool) -> F64 {
-  if zone.lining_kj_per_degree * 1000.0 >= 10.0 * ware.joules_per_degree { 1.0 } else { 1e-9 }
 }

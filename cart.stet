@@ -10,8 +10,7 @@ import ./judging {
   ware_before, was_reached,
 }
 import ./limits { Limit, Stage, Verdict }
-import ./pool { Pool }
-import ./ware { Ware }
+import ./ware { Surface, Ware }
 
 // A load at one place and time. `second` is the kiln's clock.
 pub data Snapshot { second: Size, position: Size, ware: Ware }
@@ -160,9 +159,7 @@ pub fn Cart.enter(load: Load, second: Size, firing_minutes: F64 = 0.0) -> Cart {
   Cart { history, past: proof_only([latest]) }
 }
 
-pub fn Cart.felt_by_air(self, air_celsius: F64) -> Pool {
-  @history.latest.ware.felt_by_air(@history.load, air_celsius)
-}
+pub fn Cart.surface(self) -> Surface { @history.latest.ware.surface(@history.load) }
 
 // Passes one second, in which the load takes in `joules`.
 pub fn Cart.spend_second(edit self, joules: F64) {

@@ -425,12 +425,7 @@ fn Kiln.tick(edit self) {
     edit reading = @readings[position]
     zone = @zones[reading.zone]
     if edit @carts[position] is some(standing) {
-      joules = reading.mix_with_load(
-        zone,
-        @hall_celsius,
-        arriving,
-        celsius => standing.felt_by_air(celsius),
-      )
+      joules = reading.mix_with_load(zone, @hall_celsius, arriving, standing.surface())
       standing.spend_second(joules)
     } else {
       reading.mix(zone, @hall_celsius, arriving, none)

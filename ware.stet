@@ -50,16 +50,33 @@ pub fn Ware.hottest(self) -> F64 { max(@surface_celsius, @core_celsius) }
 
 pub fn Ware.coldest(self) -> F64 { min(@surface_celsius, @core_celsius) }
 
-// Returns the load as the air around it feels it, for the next second.
-pub fn Ware.felt_by_air(self, load: Load, air_celsius: F64) -> Pool {
-  air = air_celsius + zero_celsius_in_kelvin
-  surface = @surface_celsius + zero_celsius_in_kelvin
-  per_m2 = convection + radiation * (air * air + surface * surface) * (air + surface)
+// What the air meets of a load, in the next second.
+pub data Surface {
+  area_m2: F64,
+  // As the second begins.
+  celsius: F64,
+  // The load as it's felt at its surface.
+  load: Pool,
+}
 
+pub fn Ware.surface(self, load: Load) -> Surface {
   // `spend_second` dries it before any heat comes in.
   var dried = self
   dried.dry(load)
-  dried.felt_at_surface(load).behind(per_m2 * load.area_m2)
+  Surface { area_m2: load.area_m2, celsius: @surface_celsius, load: dried.felt_at_surface(load) }
+}
+
+// Returns the load as air of this temperature feels it.
+pub fn Surface.felt_by_air(self, air_celsius: F64) -> Pool {
+  air = air_celsius + zero_celsius_in_kelvin
+  surface = @celsius + zero_celsius_in_kelvin
+  per_m2 = convection + radiation * (air * air + surface * surface) * (air + surface)
+  @load.behind(per_m2 * @area_m2)
+}
+
+// The same, but with the surface radiating as it will once it has taken in `joules`.
+pub fn Surface.felt_after(self, air_celsius: F64, joules: F64) -> Pool {
+  Surface { ..self, celsius: @load.celsius_after(joules) }.felt_by_air(air_celsius)
 }
 
 // Passes one second, in which the surface takes in `joules`, or gives them up if they're negative.
@@ -82,12 +99,12 @@ fn Ware.conduct(edit self, load: Load, joules: F64) {
 fn Ware.dry(edit self, load: Load) {
   if @moisture_percent == 0.0 or @core_celsius <= dew_point_celsius { return }
 
-  var search = Search.new(@core_celsius)
+  var search = Search.new(@core_celsius, dew_point_celsius, @core_celsius)
   loop {
     var dried = self
     dried.dry_as_at(load, search.guess)
     celsius = min(@core_celsius, dried.core_celsius + drying_lag_degrees)
-    if (celsius - search.guess).abs() <= 1e-9 {
+    if search.is_done(celsius) {
       self = dried
       return
     }

@@ -2,7 +2,7 @@ import ./samples { basins, china }
 
 fn Ware.hold_in_air(edit self, load: Load, air_celsius: F64, seconds: Int) {
   for _ in 0..seconds {
-    @spend_second(load, @felt_by_air(load, air_celsius).joules_to_reach(air_celsius))
+    @spend_second(load, @surface(load).felt_by_air(air_celsius).joules_to_reach(air_celsius))
   }
 }
 
@@ -120,7 +120,7 @@ test "the surface takes up heat by convection and radiation" {
   (surface, air) = each((20.0, 60.0), (300.0, 1100.0), (900.0, 400.0))
   radiated = 0.5 * 5.67e-8 * ((air + 273.15).powi(4) - (surface + 273.15).powi(4))
   watts = 9.0 * (20.0 * (air - surface) + radiated)
-  joules = ware_at(surface, surface - 15.0).felt_by_air(load, air).joules_to_reach(air)
+  joules = ware_at(surface, surface - 15.0).surface(load).felt_by_air(air).joules_to_reach(air)
   expect (joules / watts).is_near(1.0, 1e-4)
 }
 
