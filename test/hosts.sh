@@ -63,6 +63,20 @@ head -1 dist/alarms.txt | grep -q '^alarm at 33:12: too_much_firing warning, car
 test "$(grep -c '^alarm.* broken,' dist/alarms.txt)" = "$(grep -c '^    ' dist/stoppage.txt)"
 grep -A10 '^cart 97:' dist/alarms.txt | grep -q 'margin cooling_shock  *-128.1 degrees'
 
+# Prints the ids of the carts in a drill that have one of these verdicts.
+carts() { sed -En "s/^cart ([0-9]+): ($2),.*/\1/p" "$1"; }
+spoiled='crack_risk|overfired|underfired'
+
+# A drill goes on past cart 138 until it has shown all that its upset spoiled.
+dist/trainer gap 8 > dist/long_gap.txt
+test "$(carts dist/long_gap.txt crack_risk)" = "$(seq 121 140)"
+tail -1 dist/long_gap.txt | grep -q '^cart 141: sound'
+dist/trainer stoppage 600 > dist/long_stoppage.txt
+test "$(carts dist/long_stoppage.txt $spoiled)" = "$(seq 97 153)"
+tail -1 dist/long_stoppage.txt | grep -q '^cart 154: sound'
+dist/trainer alarms 600 > dist/long_alarms.txt
+grep -v -e '^alarm' -e '^    margin' dist/long_alarms.txt | cmp - dist/long_stoppage.txt
+
 status=0
 dist/trainer stoppage soon 2> /dev/null || status=$?
 test $status = 2
