@@ -77,6 +77,16 @@ tail -1 dist/long_stoppage.txt | grep -q '^cart 154: sound'
 dist/trainer alarms 600 > dist/long_alarms.txt
 grep -v -e '^alarm' -e '^    margin' dist/long_alarms.txt | cmp - dist/long_stoppage.txt
 
+# Whatever the upset, the last cart is sound, and each cart that set off an alarm by breaking a limit is
+# reported as spoiled.
+for drill in 'gap 6' 'gap 20' 'gap 50' 'alarms 300' 'alarms 420' 'alarms 1440'; do
+  dist/trainer $drill > dist/drill.txt
+  grep '^cart' dist/drill.txt | tail -1 | grep -q ': sound'
+  for id in $(sed -En 's/^alarm.* broken, cart ([0-9]+) .*/\1/p' dist/drill.txt); do
+    carts dist/drill.txt $spoiled | grep -qx "$id"
+  done
+done
+
 status=0
 dist/trainer stoppage soon 2> /dev/null || status=$?
 test $status = 2
