@@ -28,6 +28,10 @@ seconds since the carts stopped, and each cart's margins as it leaves:
     …
         margin cooling_shock       -82.3 degrees at position 24 (slow cooling), 661 minutes in
 
+A drill reports at least up to cart 138. It ends at the first cart from that one on that comes out sound
+and leaves no cart in the kiln with a limit broken. If that hasn't happened when cart 300 comes out, it
+ends there with "the kiln hadn't recovered by cart 300", and still exits with 0.
+
 The kiln, the product and the warning distances are in hosts/c/works.h. They're made up, so put
 your own figures there.
 

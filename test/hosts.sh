@@ -87,6 +87,35 @@ for drill in 'gap 6' 'gap 20' 'gap 50' 'alarms 300' 'alarms 420' 'alarms 1440'; 
   done
 done
 
+# Runs the steady drill in a works that a sed command has changed. It has to report each cart up to the
+# given one, and no more, with alarms and without.
+changed_works() {
+  mkdir -p dist/changed
+  cp hosts/c/trainer.c dist/changed
+  sed "$1" hosts/c/works.h > dist/changed/works.h
+  cc -iquote dist/c dist/changed/trainer.c dist/c/libtunnel.a -pthread -o dist/changed/trainer
+  dist/changed/trainer steady > dist/changed.txt
+  test "$(carts dist/changed.txt "sound|$spoiled")" = "$(seq 79 "$2")"
+  dist/changed/trainer alarms 0 | grep -v -e '^alarm' -e '^    margin' | cmp - dist/changed.txt
+}
+
+# The carts whose ids meet a condition go in too hot for their water, and break `steam` at once.
+spoiling() { changed_works "s/celsius = HALL_CELSIUS/celsius = $1 ? 201 : HALL_CELSIUS/" "$2"; }
+
+# A sound cart doesn't end a drill while a spoiled one is inside. Cart 180 goes in as 138 comes out.
+spoiling 'id == 139' 140
+spoiling 'id == 180' 181
+spoiling 'id == 181' 138
+
+# A drill gives up at cart 300, and says so unless that's the cart that ends it.
+gave_up="the kiln hadn't recovered by cart 300"
+changed_works 's/min_firing_minutes = 40/min_firing_minutes = 140/' 300
+test "$(tail -1 dist/changed.txt)" = "$gave_up"
+spoiling 'id % 30 == 29' 300
+test "$(tail -1 dist/changed.txt)" = "$gave_up"
+spoiling 'id % 30 == 29 \&\& id < 300' 300
+tail -1 dist/changed.txt | grep -q '^cart 300: sound'
+
 status=0
 dist/trainer stoppage soon 2> /dev/null || status=$?
 test $status = 2

@@ -11,8 +11,11 @@
 // The first carts through an empty kiln are spoiled, so a drill starts after this many.
 enum { SETTLING_CARTS = 120 };
 
-// The carts that are pushed in after the upset and followed to the exit.
+// The carts that are pushed in after the upset and followed to the exit, at the least.
 enum { FOLLOWING_CARTS = 18 };
+
+// A works may never recover, so a drill goes no further than this cart.
+enum { LAST_CART = 300 };
 
 static _Noreturn void refused(tunnel_Refusal refusal) {
   tunnel_Text message = tunnel_Refusal_message(&refusal);
@@ -128,19 +131,46 @@ static void watch(tunnel_Kiln *kiln, int64_t seconds, int64_t start) {
   } while (seconds > 0);
 }
 
-// The last cart that a drill pushes in.
-static int64_t last_id(const tunnel_Kiln *kiln) {
-  return SETTLING_CARTS + FOLLOWING_CARTS + tunnel_Kiln_length(kiln);
+static bool holds_a_spoiled_cart(const tunnel_Kiln *kiln) {
+  for (int64_t position = 0; position < tunnel_Kiln_length(kiln); position++) {
+    tunnel_HistoryOrNone cart = tunnel_Kiln_cart_at(kiln, position).ok;
+    bool is_spoiled = cart.is_some && cart.value.breaches.size > 0;
+    tunnel_drop_HistoryOrNone(&cart);
+    if (is_spoiled) return true;
+  }
+  return false;
+}
+
+// Pushes on after an upset and shows each cart that comes out, until the kiln has recovered. A drill
+// with alarms times them from `start`.
+static void follow_carts(tunnel_Kiln *kiln, bool has_alarms, int64_t start) {
+  for (int64_t id = SETTLING_CARTS + 1;; id++) {
+    tunnel_ReportOrNone out = push(kiln, id);
+    if (out.is_some) {
+      show_report(kiln, &out.value);
+      if (has_alarms) show_margins(kiln, &out.value.history);
+      int64_t out_id = out.value.history.load.id;
+      bool is_sound = out.value.verdict == tunnel_Verdict_sound;
+      tunnel_drop_ReportOrNone(&out);
+
+      bool may_end = out_id >= SETTLING_CARTS + FOLLOWING_CARTS;
+      if (may_end && is_sound && !holds_a_spoiled_cart(kiln)) return;
+      if (out_id == LAST_CART) {
+        printf("the kiln hadn't recovered by cart %d\n", LAST_CART);
+        return;
+      }
+    }
+
+    if (has_alarms) watch(kiln, PUSH_SECONDS, start);
+    else run(kiln, PUSH_SECONDS);
+  }
 }
 
 static void plain_drill(tunnel_Kiln *kiln, int64_t gaps, int64_t stopped_minutes) {
   for (int64_t i = 0; i < gaps; i++) finish_push(kiln, tunnel_Kiln_push_gap(kiln), true);
   run(kiln, stopped_minutes * 60);
   show_kiln(kiln);
-
-  for (int64_t id = SETTLING_CARTS + 1; id <= last_id(kiln); id++) {
-    finish_push(kiln, push(kiln, id), true);
-  }
+  follow_carts(kiln, false, 0);
 }
 
 // The alarms stay on after the stoppage, since most of its harm is done once the carts move again.
@@ -153,16 +183,7 @@ static void alarm_drill(tunnel_Kiln *kiln, int64_t stopped_minutes) {
   int64_t start = tunnel_Kiln_now(kiln);
   watch(kiln, stopped_minutes * 60, start);
   show_kiln(kiln);
-
-  for (int64_t id = SETTLING_CARTS + 1; id <= last_id(kiln); id++) {
-    tunnel_ReportOrNone out = push(kiln, id);
-    if (out.is_some) {
-      show_report(kiln, &out.value);
-      show_margins(kiln, &out.value.history);
-    }
-    tunnel_drop_ReportOrNone(&out);
-    watch(kiln, PUSH_SECONDS, start);
-  }
+  follow_carts(kiln, true, start);
 }
 
 static _Noreturn void usage(void) {
