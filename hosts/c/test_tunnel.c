@@ -318,6 +318,55 @@ static void a_cracked_or_mistyped_report_is_refused_and_the_kiln_goes_on(void) {
   tunnel_drop_Kiln(&kiln);
 }
 
+// A kiln of one position, held at 1,200 C.
+static tunnel_Kiln held_kiln(void) {
+  const tunnel_Zone zone = ZONE(1, 1200, 1e6, 0);
+  tunnel_Kiln kiln = kiln_of(&zone, 1);
+  CHECK(tunnel_Kiln_set_airflow(&kiln, 0).kind == tunnel_NothingOrRefusal_ok);
+  run(&kiln, 1);
+  return kiln;
+}
+
+// Fires a load that can't crack, for too short a time.
+static tunnel_Report underfired_in(tunnel_Kiln *kiln) {
+  tunnel_Load load = basins(1);
+  tunnel_Limits *limits = &load.product.limits;
+  load.moisture_percent = 0;
+  limits->heating_spread = limits->cooling_spread = limits->quartz_spread = 3000;
+  limits->exit_celsius = 2000;
+  CHECK(!push(kiln, load).is_some);
+  run(kiln, 2400);
+  tunnel_ReportOrNone out = tunnel_Kiln_push_gap(kiln);
+  CHECK(out.is_some && out.value.verdict == tunnel_Verdict_underfired);
+  return out.value;
+}
+
+// Hands back the report from `underfired_in`, with one of its seconds or positions changed.
+static void hand_back_with(tunnel_Kiln *kiln, tunnel_Report *report, int64_t *figure, int64_t value) {
+  int64_t original = *figure;
+  *figure = value;
+  tunnel_ReportOrNoneOrRefusal pushed = tunnel_Kiln_push_again(kiln, report);
+  *figure = original;
+  CHECK((pushed.kind == tunnel_ReportOrNoneOrRefusal_ok) == (value >= 0));
+
+  tunnel_ReportOrNone out = tunnel_Kiln_push_gap(kiln);
+  CHECK(out.is_some == (value >= 0));
+  if (out.is_some) CHECK(has_firing(&out.value, 25.7) && out.value.history.entered_at == 2401);
+  tunnel_drop_ReportOrNone(&out);
+}
+
+static void a_damaged_second_or_position_never_ends_the_program(void) {
+  tunnel_Kiln kiln = held_kiln();
+  tunnel_Report report = underfired_in(&kiln);
+  tunnel_History *history = &report.history;
+  hand_back_with(&kiln, &report, &history->entered_at, -1);
+  hand_back_with(&kiln, &report, &history->latest.position, -1);
+  hand_back_with(&kiln, &report, &history->breaches.data[0].at.second, -1);
+  hand_back_with(&kiln, &report, &history->departures.data[0].second, INT64_MAX);
+  tunnel_drop_Report(&report);
+  tunnel_drop_Kiln(&kiln);
+}
+
 static void every_cart_of_the_longest_kiln_goes_round_again_in_order(void) {
   enum { LENGTH = 1000 };
   tunnel_Zone zone = zones[FINAL_COOLING];
@@ -347,6 +396,7 @@ int main(void) {
   every_cart_of_the_longest_kiln_gives_each_alarm_once();
   a_cart_from_a_cool_fire_comes_out_sound_the_second_time();
   a_cracked_or_mistyped_report_is_refused_and_the_kiln_goes_on();
+  a_damaged_second_or_position_never_ends_the_program();
   every_cart_of_the_longest_kiln_goes_round_again_in_order();
   return 0;
 }
