@@ -359,10 +359,22 @@ static void a_damaged_second_or_position_never_ends_the_program(void) {
   tunnel_Kiln kiln = held_kiln();
   tunnel_Report report = underfired_in(&kiln);
   tunnel_History *history = &report.history;
-  hand_back_with(&kiln, &report, &history->entered_at, -1);
-  hand_back_with(&kiln, &report, &history->latest.position, -1);
-  hand_back_with(&kiln, &report, &history->breaches.data[0].at.second, -1);
-  hand_back_with(&kiln, &report, &history->departures.data[0].second, INT64_MAX);
+  tunnel_Snapshot *moments[11] = {&history->latest, &history->departures.data[0],
+                                  &history->breaches.data[0].at};
+  int count = 3;
+  for (tunnel_Limit limit = 0; limit < 8; limit++) {
+    tunnel_MarginOrNone *margin = &history->margins.data[limit];
+    if (margin->is_some) moments[count++] = &margin->value.at;
+  }
+
+  const int64_t values[] = {INT64_MIN, -1, 0, 1000, (INT64_C(1) << 56) + 1, INT64_MAX};
+  for (size_t i = 0; i < sizeof values / sizeof *values; i++) {
+    hand_back_with(&kiln, &report, &history->entered_at, values[i]);
+    for (int at = 0; at < count; at++) {
+      hand_back_with(&kiln, &report, &moments[at]->second, values[i]);
+      hand_back_with(&kiln, &report, &moments[at]->position, values[i]);
+    }
+  }
   tunnel_drop_Report(&report);
   tunnel_drop_Kiln(&kiln);
 }
