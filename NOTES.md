@@ -16,7 +16,8 @@
    it kept. Where the two ends of a second leave that in doubt, the limit counts as broken.
 5. Heat comes only from the burners, the hall and what enters the kiln, and the air carries it only
    toward the entrance.
-6. A number that's out of its range is refused, and leaves the kiln as it was.
+6. A number that's out of its range is refused, and leaves the kiln as it was. No second or position
+   in a report can end the program.
 7. A margin is negative exactly when its limit is on record as broken, and never gets better.
 8. A watched run never runs past an alarm that's due, and never gives one twice.
 9. Watching changes no temperature, history or verdict. They're what ordinary runs of the same

@@ -147,6 +147,7 @@ new report's `history.load` has the temperature and water that it went in with t
 | Its load has a figure that `push` would refuse | The same as `push` gives |
 | The water that it left with is outside 0 to 100 | `out_of_range`, for `moisture_percent` |
 | Its firing is negative, or isn't a finite number | `impossible_firing` |
+| Any second or position in it is negative. None is too large | `negative_second_or_position` |
 | It has a crack risk, which no later firing may erase | `crack_risk_on_record` |
 | It lists `too_hot` as broken, since slumped ware doesn't recover | `too_hot_on_record` |
 
@@ -203,8 +204,8 @@ Margins and alarms:
 
 Settings and refusals:
 - A call is refused exactly when a number is outside its range, the least firing is above the most, the
-  zone, position or alarm doesn't exist, the time is negative, or a report has a crack risk or was too
-  hot. A refused call changes nothing.
+  zone, position or alarm doesn't exist, the time is negative, or a report has a negative second or
+  position, has a crack risk or was too hot. A refused call changes nothing.
 - A new kiln has the zones, hall and airflow that it was given, and its alarms are off.
 - `set_burner` changes only that zone's burners, `set_airflow` only the fan, `set_alarm` and
   `clear_alarm` only that alarm, and a push only the carts. `run` changes no setting, and moves the clock
@@ -247,4 +248,7 @@ Each of these aborts the C program, unless it makes the call inside `tunnel_TRY`
 - The overflow of the clocks, after two billion years, or of a cart's position.
 - Running out of memory.
 - A limit, verdict, kind of alarm or refusal from C that's none of its cases.
-- A report from C with a second or a position that's negative or above 2^56, which no kiln gives.
+
+`tunnel_TRY` saves the program, but **the kiln is lost**, and its shift with it. So is every report or
+other value that was made with the same heap, and later calls with that heap give `tunnel_HEAP_LOST`.
+Don't use or free any of them, and make a new kiln to carry on.

@@ -1,7 +1,7 @@
 // Which inputs a kiln has to accept. These are the terms of the claims in tunnel.stet, and none of
 // this runs. The ranges themselves are those in the `Setting` table.
 
-import ./cart { Report }
+import ./cart { Report, Snapshot }
 import ./inputs { Burner, Limits, Load, Product, Setting, Zone }
 
 // No range has NaN in it.
@@ -61,4 +61,13 @@ pub spec fn is_valid_report(report: Report) -> Bool {
     and 0.0 <= left.moisture_percent <= 100.0
     and left.firing_minutes.is_finite()
     and not left.firing_minutes < 0.0
+    and report.history.entered_at >= 0
+    and is_valid_moment(report.history.latest)
+    and (every point in report.history.departures { is_valid_moment(point) })
+    and (every breach in report.history.breaches { is_valid_moment(breach.at) })
+    and every slot in report.history.margins {
+      if slot is some(margin) { is_valid_moment(margin.at) }
+    }
 }
+
+spec fn is_valid_moment(moment: Snapshot) -> Bool { moment.second >= 0 and moment.position >= 0 }

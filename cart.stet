@@ -12,8 +12,10 @@ import ./judging {
 import ./limits { Limit, Stage, Verdict }
 import ./ware { Surface, Ware }
 
-// A load at one place and time. `second` is the kiln's clock.
-pub data Snapshot { second: Size, position: Size, ware: Ware }
+// A load at one place and time. `second` is the kiln's clock. A kiln never gives a negative second
+// or position. They're plain numbers so that a damaged report can be refused, and doesn't stop the
+// call.
+pub data Snapshot { second: Int, position: Int, ware: Ware }
 
 // The first time that a load broke a limit. `at` is the load at the end of that second, when it may
 // have dried or left the quartz band already.
@@ -30,7 +32,7 @@ pub type Margins = [Margin?; 8]
 pub data History {
   load: Load,
   // The kiln's clock when the cart was pushed in.
-  entered_at: Size,
+  entered_at: Int,
   // The load as it is now, or in a report, as it left.
   latest: Snapshot,
   // The firing curve: the load as it left each position, starting with position 0.
@@ -51,6 +53,7 @@ pub fn Report.check(self) fails Refusal {
   left = @history.latest.ware
   Setting.moisture_percent.check(left.moisture_percent)
   if not 0.0 <= left.firing_minutes < F64.infinity() { fail :impossible_firing }
+  if @history.has_negative_second_or_position() { fail :negative_second_or_position }
 
   // A new cart's record starts afresh, so a good second firing would erase these.
   if @verdict == :crack_risk or verdict_of(@history.breaches) == :crack_risk {
@@ -59,6 +62,16 @@ pub fn Report.check(self) fails Refusal {
 
   if @history.breaches.any(breach => breach.limit == :too_hot) { fail :too_hot_on_record }
 }
+
+fn History.has_negative_second_or_position(self) -> Bool {
+  @entered_at < 0
+    or @latest.is_negative()
+    or @departures.any(point => point.is_negative())
+    or @breaches.any(breach => breach.at.is_negative())
+    or @margins.any(slot => slot is some(margin) and margin.at.is_negative())
+}
+
+fn Snapshot.is_negative(self) -> Bool { @second < 0 or @position < 0 }
 
 pub type Cart {
   pub readonly history: History,

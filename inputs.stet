@@ -111,6 +111,7 @@ pub type Refusal =
   | impossible_firing
   | crack_risk_on_record
   | too_hot_on_record
+  | negative_second_or_position
 
 // Says what was wrong, in words for a screen.
 export fn Refusal.message(self) -> Text {
@@ -124,6 +125,7 @@ export fn Refusal.message(self) -> Text {
     :impossible_firing => "firing_minutes must be a finite number, and not negative"
     :crack_risk_on_record => "a load with a crack risk can't be sent through again"
     :too_hot_on_record => "a load that has been too hot can't be sent through again"
+    :negative_second_or_position => "a report's seconds and positions must not be negative"
   }
 }
 

@@ -62,14 +62,15 @@ expect Refusal.out_of_range(:warning_distance).message()
   == "warning_distance must be from 0 to 1000000000"
 
 test Refusal.message {
-  :firing_limits_crossed => "min_firing_minutes must not be above max_firing_minutes"
-  :no_such_position      => "the kiln has no such position"
-  :no_such_zone          => "the kiln has no such zone"
-  :negative_time         => "time can't run backward"
-  :no_such_alarm         => "a limit that's judged at the exit has no alarm"
-  :impossible_firing     => "firing_minutes must be a finite number, and not negative"
-  :crack_risk_on_record  => "a load with a crack risk can't be sent through again"
-  :too_hot_on_record     => "a load that has been too hot can't be sent through again"
+  :firing_limits_crossed       => "min_firing_minutes must not be above max_firing_minutes"
+  :no_such_position            => "the kiln has no such position"
+  :no_such_zone                => "the kiln has no such zone"
+  :negative_time               => "time can't run backward"
+  :no_such_alarm               => "a limit that's judged at the exit has no alarm"
+  :impossible_firing           => "firing_minutes must be a finite number, and not negative"
+  :crack_risk_on_record        => "a load with a crack risk can't be sent through again"
+  :too_hot_on_record           => "a load that has been too hot can't be sent through again"
+  :negative_second_or_position => "a report's seconds and positions must not be negative"
 }
 
 // The claims take the ranges from the table, so this says what the ranges are for.

@@ -208,7 +208,10 @@ test "a bad figure is the first reason given, then a crack risk, and then having
   expect cracked.history.breaches.any(breach => breach.limit == :too_hot)
 
   var kiln = sealed_kiln(1)
-  expect kiln.push_again(left_with(each(slumped, cracked), 0.0, -1.0)) fails :impossible_firing
+  report = each(slumped, cracked)
+  mistimed = Report { ..report, history: History { ..report.history, entered_at: -1 } }
+  expect kiln.push_again(left_with(report, 0.0, -1.0)) fails :impossible_firing
+  expect kiln.push_again(mistimed) fails :negative_second_or_position
   expect kiln.push_again(cracked) fails :crack_risk_on_record
 }
 
