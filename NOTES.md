@@ -2,8 +2,8 @@
 
 ## Open questions
 1. Is a brief wobble after a push a swing, under rule 13? It's taken not to be. The air may turn as its
-   balance does, as when a hot, wet load warms it, chills it and dries out. But where loads change by
-   hundreds of degrees within a second, the one-second step can add a turn, or a few downwind of several
+   balance does, as when a hot, wet load warms it, chills it and dries out. But where loads heat, cool
+   or dry within seconds, the one-second step can add a turn, or a few downwind of several
    such loads. They don't keep going. Only shorter steps would remove them.
 
 ## Rules that must always hold

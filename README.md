@@ -104,6 +104,7 @@ minutes for the two firing limits and degrees for the rest. It's negative once t
 keeps falling after that. Like a breach, it has a second, a position and the load at that second's end.
 Of equal margins, the earliest stands. Read it from `cart_at` or a report, as in
 `history.margins.data[tunnel_Limit_steam]`, whose `is_some` is false until the limit has applied.
+A small margin on a spread is within the model's error, which "Limits of the model" gives.
 
 Margins go by the rules above: as the load enters, and on the worst of each second's two ends.
 
@@ -162,12 +163,22 @@ The first row that applies is the reason that's given.
 - A `dry_percent` of 0 means no water at all, and drying only approaches that. So with 0, the sample
   basins break `steam` with 0.00000001% of water left.
 - Limits are compared exactly, with no allowance for rounding. A load that's exactly at a limit keeps
-  it, but one that stays for just its least firing may fall short by 1e-12 minutes.
+  it, but one that stays for just its least firing may fall short by 1e-12 minutes. In the same way,
+  rounding can tip exactly the most firing over, by 1e-11 minutes, and the load is then overfired.
 - A run has no limit on its length, and can't be interrupted. A day of the sample kiln takes about half
   a second.
-- The step is one second. In a sudden blast of 1,200 C, the widest spread reads under 1% low for a
-  20 mm wall, 6% low for 4 mm and 20% low for 1 mm. For a hot, wet load whose drying time is only
-  seconds, it can read 30% high.
+- **Spreads can read low, so a load with a small margin may truly be over its limit.** There are two
+  errors. The walls below all have the sample basin's density.
+  - A wall is only two halves, the surface and the core. Put from 20 C into air that's held at 1,200 C,
+    the dry sample basin reads 650, where a wall solved in 40 layers gives 755. That's 14% low.
+  - The step is one second. A 4 mm wall at 1,200 C, put into a cold position with a lining of 3 and a loss
+    of 8, reads 47, where steps of 0.2 ms give 57. That's 18% low, and with a cooling spread of 50 it's
+    passed as sound though it's a crack risk. A 1 mm wall reads 33% low there. In the 1,200 C air above,
+    the step alone costs under 1% for a 20 mm wall, 5% for 4 mm and 15% for 1 mm.
+- A wet load whose drying time is under a minute changes too fast for the step. Its spread has read from
+  a tenth of what shorter steps give, to 8% above it.
+- Where loads heat, cool or dry within seconds, the step can give the air a brief wobble that
+  shorter steps don't. In about 2 of a million generated kilns, it turned four times running.
 
 ## What's proved
 
@@ -233,8 +244,9 @@ so its header calls them all unproved.
 - That a later pass adds to the firing that a load went in with, and goes on drying it.
 - That energy balances, that burners stay within their power, and that the air carries heat only
   toward the entrance.
-- That the air doesn't swing. In generated kilns and loads of every scale, it never turns in four seconds
-  running.
+- That the air doesn't swing. The test draws kilns and loads of every scale, and fails if the air turns
+  in four seconds running.
+- That the search for each second's heat and drying ends.
 - That it makes no difference how time is split between calls to `run`.
 - That how the alarms are set, and which have been given, has no effect on later temperatures, histories
   or verdicts. Generated shifts compare a watched kiln with a twin that has no alarms.

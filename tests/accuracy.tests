@@ -1,0 +1,72 @@
+// The errors of the model, as README.md gives them.
+
+import ../inputs { Load, Zone }
+import ../limits { Limit, Verdict }
+import ../samples { kiln_held_at, tough_basins, zone }
+import ../tunnel { Kiln }
+
+// The sample load, with a wall of the same density.
+fn walled(wall_mm: F64, celsius: F64) -> Load {
+  var load = Load { ..tough_basins(1), dry_kg: 20.0 * wall_mm, celsius }
+  load.product.wall_mm = wall_mm
+  load
+}
+
+// Returns a dry load's widest spread in 100 seconds, to the nearest degree. Making everything
+// heavier is the same as taking shorter steps.
+fn widest_spread(place: Zone, load: Load, limit: Limit, steps_per_second: Int) -> F64 {
+  slowness = F64(steps_per_second)
+  heavy = Zone { ..place, lining_kj_per_degree: place.lining_kj_per_degree * slowness }
+  var kiln = Kiln.new([heavy], 20.0, 0.0)
+  kiln.run(steps_per_second)
+  _ = kiln.push(Load { ..load, dry_kg: load.dry_kg * slowness })
+  kiln.run(100 * steps_per_second)
+  cart = kiln.cart_at(0) else panic("it was pushed in")
+  margin = cart.margins[Int(limit)] else panic("it always applies")
+  (3000.0 - margin.room).round()
+}
+
+test "the one-second step reads a sudden heating's spread low" {
+  (wall_mm, reads, truly) = each((20.0, 650.0, 655.0), (4.0, 216.0, 227.0), (1.0, 54.0, 63.0))
+  (blast, load) = (zone(1, 1200.0, 1e6), walled(wall_mm, 20.0))
+  expect widest_spread(blast, load, :heating_shock, 1) == reads
+  expect widest_spread(blast, load, :heating_shock, 1000) == truly
+}
+
+test "the one-second step reads a sudden cooling's spread low" {
+  (wall_mm, reads, truly) = each((4.0, 47.0, 57.0), (1.0, 31.0, 47.0))
+  (cold, load) = (Zone { ..zone(1), lining_kj_per_degree: 3.0 }, walled(wall_mm, 1200.0))
+  expect widest_spread(cold, load, :cooling_shock, 1) == reads
+  expect widest_spread(cold, load, :cooling_shock, 5000) == truly
+}
+
+test "in that heating, the sample wall in 40 layers has a wider spread than its two halves" {
+  // This is a square meter of it, from the face to the middle, 10 mm in. The temperatures are at
+  // the layers' edges, so the first and the last each have half a layer's mass.
+  (joules_per_degree, watts_per_degree) = (20.0 * 1000.0 / 40.0, 0.6 / (0.01 / 40.0))
+  var edges = List.filled(41, 20.0), widest = 0.0
+  for _ in 0..100 * 100 {
+    radiated = 0.5 * 5.67e-8 * (F64(1473.15).powi(4) - (edges[0] + 273.15).powi(4))
+    var watts_in = 20.0 * (1200.0 - edges[0]) + radiated
+    for at in 0..=40 {
+      watts_on = if at < 40 { watts_per_degree * (edges[at] - edges[at + 1]) } else { 0.0 }
+      layers = if at is 0 | 40 { 0.5 } else { 1.0 }
+      edges[at] += 0.01 * (watts_in - watts_on) / (layers * joules_per_degree)
+      watts_in = watts_on
+    }
+
+    widest = max(widest, edges[0] - edges[40])
+  }
+
+  expect widest.round() == 755.0
+}
+
+test "rounding can leave exactly the least firing short, and tip exactly the most over" {
+  (minutes, verdict) = each((40, Verdict.underfired), (150, Verdict.overfired))
+  var kiln = kiln_held_at(1200.0, 1)
+  _ = kiln.push(walled(20.0, 1200.0))
+  kiln.run(minutes * 60)
+  report = kiln.push_gap() else panic("it was pushed in")
+  expect report.verdict == verdict
+  expect report.history.latest.ware.firing_minutes.is_near(F64(minutes), 2e-11)
+}
