@@ -1,23 +1,16 @@
 // Handing a load back, through the calls that a trainer has.
 
-import ../cart { History, Report }
+import ../cart { History, Margin, Report }
 import ../inputs { Limits, Load, Product, Zone }
 import ../limits { Limit }
+import ../results { cart_in, finish }
 import ../samples { basins, kiln_held_at, screens, sealed_kiln, tough_basins, zone }
 import ../tunnel { Kiln }
-
-fn first_cart(kiln: Kiln) -> History { kiln.cart_at(0) else panic("it's a gap") }
 
 fn firing(history: History) -> F64 { history.latest.ware.firing_minutes }
 
 fn room(history: History, limit: Limit) -> F64? {
   history.margins[Int(limit)].map(margin => margin.room.round_to(1))
-}
-
-// Runs a kiln of one position, and pushes its cart out.
-fn finish(edit kiln: Kiln, seconds: Int) -> Report {
-  kiln.run(seconds)
-  kiln.push_gap() else panic("it's a gap")
 }
 
 // Says when a watched run stopped, and what it gave.
@@ -38,7 +31,7 @@ test "an underfired load goes in as a new cart, and comes out sound" {
   first = finish(edit kiln, 2400)
   expect kiln.push_again(first) is none
 
-  cart = first_cart(kiln)
+  cart = cart_in(kiln)
   expect cart.load.id == 5 and cart.entered_at == 2401
   expect cart.latest.ware.surface_celsius == 20.0 and cart.latest.ware.core_celsius == 20.0
   expect firing(cart) == firing(first.history)
@@ -61,7 +54,7 @@ test "too much firing and its alarm go by the total of every pass" {
   expect watched(edit kiln, 7200) == "4977: too_much_firing warning"
   expect watched(edit kiln, 7200) == "1800: too_much_firing broken"
 
-  third = finish(edit kiln, 0)
+  third = finish(edit kiln)
   expect third.verdict == :overfired and firing(third.history).round_to(2) == 150.01
   expect (firing(third.history) - firing(second.history)).round_to(1) == 98.6
   expect third.history.breaches.map(breach => (breach.limit, breach.at.second))
@@ -75,7 +68,7 @@ test "a load that has had too much firing already breaks that limit as it enters
   kiln.set_alarm(:too_much_firing, 30.0)
   expect watched(edit kiln, 60) == "0: too_much_firing broken"
 
-  second = finish(edit kiln, 0)
+  second = finish(edit kiln)
   expect second.verdict == :overfired
   expect second.history.breaches.map(breach => breach.at.second) == [10_001]
 }
@@ -106,7 +99,7 @@ test "a load keeps its water, and starts at the hall and the clock of the kiln t
 
   var kiln = kiln_in_a_cold_hall()
   _ = kiln.push_again(report)
-  cart = first_cart(kiln)
+  cart = cart_in(kiln)
   ware = cart.latest.ware
   expect cart.entered_at == 0 and ware.surface_celsius == 5.0 and ware.core_celsius == 5.0
   expect ware.moisture_percent == water and room(cart, :steam) == 195.0
@@ -162,8 +155,8 @@ test "any finite firing is taken, and so are the ends of the water's range" {
   (water, minutes) = (each(0.0, 100.0), each(-0.0, 0.0, 1e10, F64.max_value()))
   var kiln = kiln_held_at(2000.0, 1)
   _ = kiln.push_again(left_with(half_dried(), water, minutes))
-  expect first_cart(kiln).latest.ware.moisture_percent == water
-  expect firing(first_cart(kiln)) == minutes
+  expect cart_in(kiln).latest.ware.moisture_percent == water
+  expect firing(cart_in(kiln)) == minutes
   expect minutes <= firing(finish(edit kiln, 3600).history) < F64.infinity()
 }
 
@@ -220,10 +213,67 @@ test "a load that was only fired too long, or was exactly at its peak, is taken"
   overfired = finish(edit kiln, 12_000)
   expect overfired.verdict == :overfired and firing(overfired.history).round_to(1) == 185.7
   _ = kiln.push_again(overfired)
-  expect first_cart(kiln).breaches.map(breach => (breach.limit, breach.at.second))
+  expect cart_in(kiln).breaches.map(breach => (breach.limit, breach.at.second))
     == [(:too_much_firing, 12_001)]
 
   at_its_peak = fired(Load { ..tough_basins(6), celsius: 1230.0 }, 1200.0, 0)
   expect at_its_peak.verdict == :underfired
   expect kiln.push_again(at_its_peak) succeeds
+}
+
+test "a report that's handed back twice makes two carts, and each gives its own alarms" {
+  var kiln = sealed_kiln(2)
+  _ = kiln.push(basins(1))
+  _ = kiln.push_gap()
+  report = finish(edit kiln)
+  expect report.verdict == :underfired
+  for _ in 0..2 { expect kiln.push_again(report) is none }
+
+  kiln.set_alarm(:steam, 200.0)
+  watch = kiln.watch(60)
+  expect watch.seconds == 0
+  expect watch.alarms.map(alarm => (alarm.id, alarm.position, alarm.kind, alarm.margin.room))
+    == [(1, 0, :warning, 180.0), (1, 1, :warning, 180.0)]
+  expect watched(edit kiln, 60) == "60: "
+}
+
+test "a report with several bad figures is refused for each in turn, until all are put right" {
+  var kiln = sealed_kiln(1)
+  _ = kiln.push(basins(1))
+  var report = finish(edit kiln)
+  report.history.load.product.wall_mm = 0.0
+  report.history.load.product.limits.min_firing_minutes = 151.0
+  report.history.load.dry_kg = 0.0
+  report.history.latest.ware.moisture_percent = 101.0
+  report.history.latest.ware.firing_minutes = -1.0
+  report.history.entered_at = -1
+
+  expect kiln.push_again(report) fails :out_of_range(:wall_mm)
+  report.history.load.product.wall_mm = 20.0
+  expect kiln.push_again(report) fails :firing_limits_crossed
+  report.history.load.product.limits.min_firing_minutes = 40.0
+  expect kiln.push_again(report) fails :out_of_range(:dry_kg)
+  report.history.load.dry_kg = 400.0
+  expect kiln.push_again(report) fails :out_of_range(:moisture_percent)
+  report.history.latest.ware.moisture_percent = 1.0
+  expect kiln.push_again(report) fails :impossible_firing
+  report.history.latest.ware.firing_minutes = 0.0
+  expect kiln.push_again(report) fails :negative_second_or_position
+  report.history.entered_at = 0
+  expect kiln.push_again(report) succeeds
+}
+
+test "a report's margins and firing curve aren't judged again" {
+  var kiln = sealed_kiln(1)
+  _ = kiln.push(basins(1))
+  var report = finish(edit kiln)
+  report.history.departures[0].ware.surface_celsius = 1500.0
+  for limit in [Limit.too_hot, Limit.steam] {
+    report.history.margins[Int(limit)] = Margin { room: -5.0, at: report.history.latest }
+  }
+
+  _ = kiln.push_again(report)
+  cart = cart_in(kiln)
+  expect cart.breaches.is_empty()
+  expect room(cart, :too_hot) == 1210.0 and room(cart, :steam) == 180.0
 }
