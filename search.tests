@@ -1,13 +1,11 @@
-// Returns what a search finds within so many guesses.
-fn found(guesses: Int, first_guess: F64, answer_to: fn(F64) -> F64) -> F64? {
-  var search = Search.new(first_guess, 0.0, 2000.0)
-  for _ in 0..guesses {
-    answer = answer_to(search.guess)
-    if search.is_done(answer) { return search.guess.round_to(6) }
-    search.improve(answer)
-  }
-
-  none
+// Returns what a search finds, which has to be within so many guesses.
+fn found(most_guesses: Int, first_guess: F64, answer_to: fn(F64) -> F64) -> F64 {
+  var guesses = 0
+  solve(first_guess, 0.0, 2000.0, guess => {
+    guesses += 1
+    expect guesses <= most_guesses
+    (answer_to(guess), guess.round_to(6))
+  })
 }
 
 test "it's found from either side, whether the answers overshoot it or fall short" {

@@ -428,7 +428,7 @@ fn Kiln.tick(edit self) {
       joules = reading.mix_with_load(zone, @hall_celsius, arriving, standing.surface())
       standing.spend_second(joules)
     } else {
-      reading.mix(zone, @hall_celsius, arriving, none)
+      reading.mix(zone, @hall_celsius, arriving)
     }
 
     arriving.celsius = reading.air_celsius

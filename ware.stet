@@ -2,7 +2,7 @@
 
 import ./inputs { Load, Product }
 import ./pool { Pool }
-import ./search { Search }
+import ./search
 
 // The state of a load at one moment.
 pub data Ware {
@@ -55,15 +55,15 @@ pub data Surface {
   area_m2: F64,
   // As the second begins.
   celsius: F64,
-  // The load as it's felt at its surface.
-  load: Pool,
+  // Both halves of the wall, as they're felt at the surface.
+  wall: Pool,
 }
 
 pub fn Ware.surface(self, load: Load) -> Surface {
   // `spend_second` dries it before any heat comes in.
   var dried = self
   dried.dry(load)
-  Surface { area_m2: load.area_m2, celsius: @surface_celsius, load: dried.felt_at_surface(load) }
+  Surface { area_m2: load.area_m2, celsius: @surface_celsius, wall: dried.felt_at_surface(load) }
 }
 
 // Returns the load as air of this temperature feels it.
@@ -71,12 +71,12 @@ pub fn Surface.felt_by_air(self, air_celsius: F64) -> Pool {
   air = air_celsius + zero_celsius_in_kelvin
   surface = @celsius + zero_celsius_in_kelvin
   per_m2 = convection + radiation * (air * air + surface * surface) * (air + surface)
-  @load.behind(per_m2 * @area_m2)
+  @wall.behind(per_m2 * @area_m2)
 }
 
 // The same, but with the surface radiating as it will once it has taken in `joules`.
 pub fn Surface.felt_after(self, air_celsius: F64, joules: F64) -> Pool {
-  Surface { ..self, celsius: @load.celsius_after(joules) }.felt_by_air(air_celsius)
+  Surface { ..self, celsius: @wall.celsius_after(joules) }.felt_by_air(air_celsius)
 }
 
 // Passes one second, in which the surface takes in `joules`, or gives them up if they're negative.
@@ -99,22 +99,15 @@ fn Ware.conduct(edit self, load: Load, joules: F64) {
 fn Ware.dry(edit self, load: Load) {
   if @moisture_percent == 0.0 or @core_celsius <= dew_point_celsius { return }
 
-  var search = Search.new(@core_celsius, dew_point_celsius, @core_celsius)
-  loop {
-    var dried = self
-    dried.dry_as_at(load, search.guess)
-    celsius = min(@core_celsius, dried.core_celsius + drying_lag_degrees)
-    if search.is_done(celsius) {
-      self = dried
-      return
-    }
-
-    search.improve(celsius)
-  }
+  // The rate goes by how cool the core ends up, and that goes by the rate.
+  self = search.solve(@core_celsius, dew_point_celsius, @core_celsius, celsius => {
+    dried = @dried_as_at(load, celsius)
+    (min(@core_celsius, dried.core_celsius + drying_lag_degrees), dried)
+  })
 }
 
-// Dries it for a second, at the rate for this temperature.
-fn Ware.dry_as_at(edit self, load: Load, celsius: F64) {
+// Returns it after a second's drying, at the rate for this temperature.
+fn Ware.dried_as_at(self, load: Load, celsius: F64) -> Ware {
   boiling = 100.0 + zero_celsius_in_kelvin
   kelvin = celsius + zero_celsius_in_kelvin
   speed = (evaporation_kelvin * (1.0 / boiling - 1.0 / kelvin)).exp()
@@ -124,8 +117,11 @@ fn Ware.dry_as_at(edit self, load: Load, celsius: F64) {
   joules_per_percent = load.dry_kg / 100.0 * joules_per_kg_evaporated
   spare_joules = -core.joules_to_reach(dew_point_celsius)
   lost_percent = min(share * @moisture_percent, spare_joules / joules_per_percent)
-  @moisture_percent -= lost_percent
-  @core_celsius = core.celsius_after(-lost_percent * joules_per_percent)
+  Ware {
+    ..self,
+    moisture_percent: @moisture_percent - lost_percent,
+    core_celsius: core.celsius_after(-lost_percent * joules_per_percent),
+  }
 }
 
 fn Ware.mature(edit self, product: Product) {
