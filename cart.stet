@@ -10,7 +10,7 @@ import ./judging {
   ware_before, was_reached,
 }
 import ./limits { Limit, Stage, Verdict }
-import ./ware { Surface, Ware }
+import ./ware { Ware }
 
 // A load at one place and time. `second` is the kiln's clock. A kiln never gives a negative second
 // or position. They're plain numbers so that a damaged report can be refused, and doesn't stop the
@@ -172,17 +172,16 @@ pub fn Cart.enter(load: Load, second: Size, firing_minutes: F64 = 0.0) -> Cart {
   Cart { history, past: proof_only([latest]) }
 }
 
-pub fn Cart.surface(self) -> Surface { @history.latest.ware.surface(@history.load) }
-
-// Passes one second, in which the load takes in `joules`.
-pub fn Cart.spend_second(edit self, joules: F64) {
+// Records and judges one more second, which left the load as `ware`.
+pub fn Cart.record_second(edit self, ware: Ware) {
   claim @history.latest.second == old @history.latest.second + 1
   claim @history.latest.position == old @history.latest.position
+  claim identical(@history.latest.ware, ware)
   claim identical(@past, old @past + [@history.latest])
 
   before = @history.latest.ware
   @history.latest.second += 1
-  @history.latest.ware.spend_second(@history.load, joules)
+  @history.latest.ware = ware
   @history.judge(:inside, before)
   @past = proof_only(@past + [@history.latest])
 }

@@ -2,7 +2,11 @@ import ./samples { basins }
 
 // Heats or cools the 400 kg of a sample load at a steady rate, in degrees per minute.
 fn Cart.ramp(edit self, rate: F64, minutes: Int) {
-  for _ in 0..minutes * 60 { @spend_second(400_000.0 * rate / 60.0) }
+  var ware = copy @history.latest.ware
+  for _ in 0..minutes * 60 {
+    ware.spend_second(@history.load, _ => 400_000.0 * rate / 60.0)
+    @record_second(ware)
+  }
 }
 
 fn dry_cart() -> Cart { Cart.enter(Load { ..basins(1), moisture_percent: 0.0 }, 100) }

@@ -425,8 +425,13 @@ fn Kiln.tick(edit self) {
     edit reading = @readings[position]
     zone = @zones[reading.zone]
     if edit @carts[position] is some(standing) {
-      joules = reading.mix_with_load(zone, @hall_celsius, arriving, standing.surface())
-      standing.spend_second(joules)
+      var ware = copy standing.history.latest.ware
+      ware.spend_second(
+        standing.history.load,
+        surface => reading.mix_with_load(zone, @hall_celsius, arriving, surface),
+      )
+
+      standing.record_second(ware)
     } else {
       reading.mix(zone, @hall_celsius, arriving)
     }

@@ -59,13 +59,6 @@ pub data Surface {
   wall: Pool,
 }
 
-pub fn Ware.surface(self, load: Load) -> Surface {
-  // `spend_second` dries it before any heat comes in.
-  var dried = self
-  dried.dry(load)
-  Surface { area_m2: load.area_m2, celsius: @surface_celsius, wall: dried.felt_at_surface(load) }
-}
-
 // Returns the load as air of this temperature feels it.
 pub fn Surface.felt_by_air(self, air_celsius: F64) -> Pool {
   air = air_celsius + zero_celsius_in_kelvin
@@ -79,13 +72,18 @@ pub fn Surface.felt_after(self, air_celsius: F64, joules: F64) -> Pool {
   Surface { ..self, celsius: @wall.celsius_after(joules) }.felt_by_air(air_celsius)
 }
 
-// Passes one second, in which the surface takes in `joules`, or gives them up if they're negative.
-pub fn Ware.spend_second(edit self, load: Load, joules: F64) {
+// Passes one second. `heat_for` is shown the surface, and returns the joules that it takes in.
+// They're negative if it gives heat up.
+pub fn Ware.spend_second(edit self, load: Load, heat_for: fn(Surface) -> F64) {
   // Drying comes first, so that the wall can make up the heat that it takes. Otherwise the core
   // would end each second too cool, and a thin wall would be judged on a spread that it never had.
   @dry(load)
-  @conduct(load, joules)
+  @conduct(load, heat_for(@surface(load)))
   @mature(load.product)
+}
+
+fn Ware.surface(self, load: Load) -> Surface {
+  Surface { area_m2: load.area_m2, celsius: @surface_celsius, wall: @felt_at_surface(load) }
 }
 
 fn Ware.conduct(edit self, load: Load, joules: F64) {

@@ -2,7 +2,7 @@ import ./samples { basins, china }
 
 fn Ware.hold_in_air(edit self, load: Load, air_celsius: F64, seconds: Int) {
   for _ in 0..seconds {
-    @spend_second(load, @surface(load).felt_by_air(air_celsius).joules_to_reach(air_celsius))
+    @spend_second(load, surface => surface.felt_by_air(air_celsius).joules_to_reach(air_celsius))
   }
 }
 
@@ -70,7 +70,7 @@ test "at 100 C a load loses 63% of its water in its drying time" {
 test "drying takes its heat from the load" {
   load = Load { ..basins(1), celsius: 400.0 }
   var ware = Ware.unfired(load)
-  for _ in 0..5000 { ware.spend_second(load, 0.0) }
+  for _ in 0..5000 { ware.spend_second(load, _ => 0.0) }
 
   // 4 kg of water takes 9,040 kJ, from 400 kJ for each degree.
   expect ware.moisture_percent < 1e-9 and ware.core_celsius.is_near(400.0 - 22.6, 1e-6)
@@ -79,7 +79,7 @@ test "drying takes its heat from the load" {
 test "drying stops at the dew point, however wet the load" {
   load = Load { ..basins(1), celsius: 600.0, moisture_percent: 100.0 }
   var ware = Ware.unfired(load)
-  for _ in 0..20_000 { ware.spend_second(load, 0.0) }
+  for _ in 0..20_000 { ware.spend_second(load, _ => 0.0) }
   expect ware.core_celsius.is_near(30.0, 1e-6) and ware.moisture_percent.is_near(74.779, 0.001)
 }
 
@@ -130,14 +130,14 @@ const massive = Load { ..sinks, dry_kg: 1e6, area_m2: 0.001 }
 test "firing goes by the core, and by the product's own temperature and doubling" {
   (core, speed) = each((1040.0, 0.25), (1120.0, 1.0), (1160.0, 2.0), (1240.0, 8.0), (1440.0, 256.0))
   var ware = Ware { ..ware_at(each(20.0, 1300.0), core), moisture_percent: 0.0 }
-  ware.spend_second(massive, 0.0)
+  ware.spend_second(massive, _ => 0.0)
   expect (ware.firing_minutes * 60.0).is_near(speed, 1e-5)
 }
 
 // Returns the rate of drying, as a multiple of the product's rate at 100 C.
 fn drying_speed(surface: F64, core: F64) -> F64 {
   var ware = ware_at(surface, core)
-  ware.spend_second(massive, 0.0)
+  ware.spend_second(massive, _ => 0.0)
   (1.0 - ware.moisture_percent / 3.0) * 40.0 * 60.0
 }
 
