@@ -1,3 +1,4 @@
+import ./results { broken_limits }
 import ./samples { basins }
 
 // Heats or cools the 400 kg of a sample load at a steady rate, in degrees per minute.
@@ -16,8 +17,6 @@ fn Cart.fire_gently(edit self, hold_minutes: Int) {
   @ramp(0.0, hold_minutes)
   @ramp(-2.0, 550)
 }
-
-fn Report.limits(self) -> List<Limit> { @history.breaches.map(breach => breach.limit) }
 
 test "a gentle firing is sound, unless it's too short or too long" {
   (hold, verdict) = each((0, Verdict.underfired), (60, Verdict.sound), (200, Verdict.overfired))
@@ -45,13 +44,13 @@ test "a crack risk outranks overfiring that came before it" {
   var cart = dry_cart()
   while cart.history.breaches.is_empty() { cart.ramp(2.0, 1) }
   report = cart.leave()
-  expect report.limits() == [:too_hot, :hot_exit, :too_little_firing]
+  expect broken_limits(report.history) == [:too_hot, :hot_exit, :too_little_firing]
   expect report.verdict == :crack_risk
 }
 
 test "a load is judged as it enters, even if no time passes" {
   report = Cart.enter(Load { ..basins(1), celsius: 300.0 }, 0).leave()
-  expect report.limits() == [:steam, :hot_exit, :too_little_firing]
+  expect broken_limits(report.history) == [:steam, :hot_exit, :too_little_firing]
 }
 
 test "the firing curve has the load as it left each position" {

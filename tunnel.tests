@@ -1,13 +1,9 @@
+import ./results { ware_in }
 import ./samples { basins, screens, zone }
-import ./ware { Ware }
 
 fn cold_kiln(zones: [Zone]) -> Kiln { Kiln.new(zones, 20.0, 1.0) }
 
 fn Kiln.air_at(self, position: Int) -> F64 { @reading_at(position).air_celsius }
-
-fn Kiln.history(self, position: Int) -> History { @cart_at(position) else panic("it's a gap") }
-
-fn Kiln.ware(self, position: Int) -> Ware { @history(position).latest.ware }
 
 test "carts and gaps leave in the order they entered" (ids: List<Int?>) {
   length = each(1, 2, 5)
@@ -96,7 +92,7 @@ test "a cold cart shields the carts behind it, and a gap doesn't" {
   _ = exposed.push(basins(2))
   shielded.run(900)
   exposed.run(900)
-  expect shielded.ware(0).core_celsius + 50.0 < exposed.ware(0).core_celsius
+  expect ware_in(shielded).core_celsius + 50.0 < ware_in(exposed).core_celsius
 }
 
 test "how time is split between calls makes no difference" (first: u8, second: u8) {

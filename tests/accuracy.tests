@@ -2,6 +2,7 @@
 
 import ../inputs { Load, Zone }
 import ../limits { Limit, Verdict }
+import ../results { cart_in, finish }
 import ../samples { kiln_held_at, tough_basins, zone }
 import ../tunnel { Kiln }
 
@@ -21,7 +22,7 @@ fn widest_spread(place: Zone, load: Load, limit: Limit, steps_per_second: Int) -
   kiln.run(steps_per_second)
   _ = kiln.push(Load { ..load, dry_kg: load.dry_kg * slowness })
   kiln.run(100 * steps_per_second)
-  cart = kiln.cart_at(0) else panic("it was pushed in")
+  cart = cart_in(kiln)
   margin = cart.margins[Int(limit)] else panic("it always applies")
   (3000.0 - margin.room).round()
 }
@@ -66,7 +67,7 @@ test "rounding can leave exactly the least firing short, and tip exactly the mos
   var kiln = kiln_held_at(1200.0, 1)
   _ = kiln.push(walled(20.0, 1200.0))
   kiln.run(minutes * 60)
-  report = kiln.push_gap() else panic("it was pushed in")
+  report = finish(edit kiln)
   expect report.verdict == verdict
   expect report.history.latest.ware.firing_minutes.is_near(F64(minutes), 2e-11)
 }

@@ -3,22 +3,11 @@
 import ../cart { History, Margin, Report }
 import ../inputs { Limits, Load, Product, Zone }
 import ../limits { Limit }
-import ../results { cart_in, finish }
+import ../results { broken_limits, cart_in, finish, margin, told }
 import ../samples { basins, kiln_held_at, screens, sealed_kiln, tough_basins, zone }
 import ../tunnel { Kiln }
 
 fn firing(history: History) -> F64 { history.latest.ware.firing_minutes }
-
-fn room(history: History, limit: Limit) -> F64? {
-  history.margins[Int(limit)].map(margin => margin.room.round_to(1))
-}
-
-// Says when a watched run stopped, and what it gave.
-fn watched(edit kiln: Kiln, seconds: Int) -> Text {
-  watch = kiln.watch(seconds)
-  alarms = watch.alarms.map(alarm => "{alarm.limit.label()} {alarm.kind.label()}")
-  "{watch.seconds}: {alarms.join(", ")}"
-}
 
 fn firing_kiln() -> Kiln {
   var kiln = kiln_held_at(1200.0, 1)
@@ -36,11 +25,13 @@ test "an underfired load goes in as a new cart, and comes out sound" {
   expect cart.latest.ware.surface_celsius == 20.0 and cart.latest.ware.core_celsius == 20.0
   expect firing(cart) == firing(first.history)
   expect cart.breaches.is_empty() and cart.departures.is_empty()
-  expect room(cart, :too_much_firing) == 124.3 and room(cart, :too_little_firing) is none
+  expect margin(cart, :too_much_firing) == (124.3, 2401, 0)
+  expect margin(cart, :too_little_firing) is none
 
   second = finish(edit kiln, 2400)
   expect second.verdict == :sound and firing(second.history).round_to(1) == 51.4
-  expect room(second.history, :too_little_firing) == 11.4 and second.history.departures.size == 1
+  expect margin(second.history, :too_little_firing) == (11.4, 4801, 0)
+  expect second.history.departures.size == 1
   expect first.verdict == :underfired and firing(first.history).round_to(1) == 25.7
 }
 
@@ -51,8 +42,8 @@ test "too much firing and its alarm go by the total of every pass" {
   second = finish(edit kiln, 2400)
   _ = kiln.push_again(second)
   kiln.set_alarm(:too_much_firing, 30.0)
-  expect watched(edit kiln, 7200) == "4977: too_much_firing warning"
-  expect watched(edit kiln, 7200) == "1800: too_much_firing broken"
+  expect told(kiln.watch(7200)) == "4977: 5 at 0 too_much_firing warning 30.0"
+  expect told(kiln.watch(7200)) == "1800: 5 at 0 too_much_firing broken -0.0"
 
   third = finish(edit kiln)
   expect third.verdict == :overfired and firing(third.history).round_to(2) == 150.01
@@ -66,7 +57,7 @@ test "a load that has had too much firing already breaks that limit as it enters
   first = finish(edit kiln, 10_000)
   _ = kiln.push_again(first)
   kiln.set_alarm(:too_much_firing, 30.0)
-  expect watched(edit kiln, 60) == "0: too_much_firing broken"
+  expect told(kiln.watch(60)) == "0: 5 at 0 too_much_firing broken -2.4"
 
   second = finish(edit kiln)
   expect second.verdict == :overfired
@@ -76,10 +67,10 @@ test "a load that has had too much firing already breaks that limit as it enters
 test "a load gives its alarms afresh in each pass" {
   var kiln = firing_kiln()
   kiln.set_alarm(:too_hot, 50.0)
-  expect watched(edit kiln, 2400) == "496: too_hot warning"
+  expect told(kiln.watch(2400)) == "496: 5 at 0 too_hot warning 49.9"
   report = finish(edit kiln, 1904)
   _ = kiln.push_again(report)
-  expect watched(edit kiln, 2400) == "496: too_hot warning"
+  expect told(kiln.watch(2400)) == "496: 5 at 0 too_hot warning 49.9"
 }
 
 fn half_dried() -> Report {
@@ -102,7 +93,7 @@ test "a load keeps its water, and starts at the hall and the clock of the kiln t
   cart = cart_in(kiln)
   ware = cart.latest.ware
   expect cart.entered_at == 0 and ware.surface_celsius == 5.0 and ware.core_celsius == 5.0
-  expect ware.moisture_percent == water and room(cart, :steam) == 195.0
+  expect ware.moisture_percent == water and margin(cart, :steam) == (195.0, 0, 0)
 }
 
 fn left_with(report: Report, moisture_percent: F64, firing_minutes: F64) -> Report {
@@ -167,7 +158,7 @@ test "a second firing can't erase a crack risk" {
   var kiln = kiln_held_at(1200.0, 1)
   _ = kiln.push(Load { ..tough, product: Product { ..tough.product, limits } })
   cracked = finish(edit kiln, 2400)
-  expect cracked.history.breaches.map(breach => breach.limit) == [:hot_exit, :too_little_firing]
+  expect broken_limits(cracked.history) == [:hot_exit, :too_little_firing]
 
   _ = kiln.push(basins(6))
   before = screens(kiln)
@@ -230,11 +221,8 @@ test "a report that's handed back twice makes two carts, and each gives its own 
   for _ in 0..2 { expect kiln.push_again(report) is none }
 
   kiln.set_alarm(:steam, 200.0)
-  watch = kiln.watch(60)
-  expect watch.seconds == 0
-  expect watch.alarms.map(alarm => (alarm.id, alarm.position, alarm.kind, alarm.margin.room))
-    == [(1, 0, :warning, 180.0), (1, 1, :warning, 180.0)]
-  expect watched(edit kiln, 60) == "60: "
+  expect told(kiln.watch(60)) == "0: 1 at 0 steam warning 180.0, 1 at 1 steam warning 180.0"
+  expect told(kiln.watch(60)) == "60:"
 }
 
 test "a report with several bad figures is refused for each in turn, until all are put right" {
@@ -275,5 +263,5 @@ test "a report's margins and firing curve aren't judged again" {
   _ = kiln.push_again(report)
   cart = cart_in(kiln)
   expect cart.breaches.is_empty()
-  expect room(cart, :too_hot) == 1210.0 and room(cart, :steam) == 180.0
+  expect margin(cart, :too_hot) == (1210.0, 0, 0) and margin(cart, :steam) == (180.0, 0, 0)
 }

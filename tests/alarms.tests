@@ -1,20 +1,11 @@
 // Alarms and watched runs, through the calls that a trainer has.
 
-import ../alarms { AlarmKind, Watch }
+import ../alarms { AlarmKind }
 import ../inputs { Limits, Load, Product }
 import ../limits { Limit }
+import ../results { told }
 import ../samples { basins, china, dry_basins, kiln_held_at, screens, sealed_kiln }
 import ../tunnel { Kiln }
-
-// Says when a watched run stopped, and what it gave.
-fn told(watch: Watch) -> Text {
-  alarms = watch.alarms.map(alarm => {
-    room = alarm.margin.room.to_fixed(1)
-    "{alarm.id} at {alarm.position} {alarm.limit.label()} {alarm.kind.label()} {room}"
-  })
-
-  "{watch.seconds}: {alarms.join(", ")}".trim()
-}
 
 fn shocking_kiln() -> Kiln {
   var kiln = kiln_held_at(600.0, 1)

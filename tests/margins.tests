@@ -3,23 +3,16 @@
 import ../cart { History }
 import ../inputs { Limits, Load, Product }
 import ../limits { Limit }
+import ../results { broken_limits, cart_in, finish, margin }
 import ../samples { basins, china, dry_basins, kiln_held_at, sealed_kiln }
 import ../tunnel { Kiln }
-
-fn first_cart(kiln: Kiln) -> History { kiln.cart_at(0) else panic("it's a gap") }
-
-// Returns a margin's room to one decimal place, its second and its position.
-fn margin(history: History, limit: Limit) -> (F64, Size, Size)? {
-  least = try history.margins[Int(limit)]
-  (least.room.round_to(1), least.at.second, least.at.position)
-}
 
 test "a load has margins as it enters, and gets the exit's two as it leaves" {
   var kiln = sealed_kiln(2)
   _ = kiln.push(basins(1))
-  entered = first_cart(kiln)
+  entered = cart_in(kiln)
   _ = kiln.push_gap()
-  report = kiln.push_gap() else panic("it was pushed in")
+  report = finish(edit kiln)
 
   for history in [entered, report.history] {
     expect margin(history, :steam) == (180.0, 0, 0)
@@ -40,7 +33,7 @@ fn entering_at_its_peak(moisture_percent: F64) -> History {
   product = Product { ..china, limits: Limits { ..china.limits, peak_celsius: 573.0 } }
   var kiln = sealed_kiln(2)
   _ = kiln.push(Load { ..basins(1), product, celsius: 573.0, moisture_percent })
-  first_cart(kiln)
+  cart_in(kiln)
 }
 
 test "no margin is different from a margin of zero, and neither is a breach" {
@@ -52,7 +45,7 @@ test "no margin is different from a margin of zero, and neither is a breach" {
 
   wet = entering_at_its_peak(0.3)
   expect margin(wet, :steam) == (-373.0, 0, 0)
-  expect wet.breaches.map(breach => breach.limit) == [:steam]
+  expect broken_limits(wet) == [:steam]
 }
 
 test "a margin keeps falling after its breach, and never recovers" {
@@ -60,7 +53,7 @@ test "a margin keeps falling after its breach, and never recovers" {
   _ = kiln.push(dry_basins(1))
   for _ in 0..2 {
     kiln.run(3600)
-    cart = first_cart(kiln)
+    cart = cart_in(kiln)
     expect cart.breaches[0].limit == :heating_shock and cart.breaches[0].at.second == 28
     expect margin(cart, :heating_shock) == (-99.6, 179, 0)
     expect margin(cart, :quartz_shock) == (-15.9, 771, 0)

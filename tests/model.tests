@@ -4,6 +4,7 @@
 import random
 import ../cart { Report }
 import ../inputs { Burner, Limits, Load, Product, Zone }
+import ../results { finish, ware_in }
 import ../samples { china }
 import ../tunnel { Kiln }
 
@@ -186,7 +187,7 @@ fn fire_both(edit rng: random.Rng, load: Load, earlier: (Report, Body)?) -> (Rep
   var model = Model { places: [Place { zone, air: hall, body }], hall, fan: 0.0 }
   run_both(edit kiln, edit model, 600)
   expect_agreement(kiln, model)
-  (kiln.push_gap() else panic("it was pushed in"), model.places[0].body else panic("it's there"))
+  (finish(edit kiln), model.places[0].body else panic("it's there"))
 }
 
 test "a load that's handed on from kiln to kiln agrees with the equations" (seed: u32) {
@@ -227,7 +228,7 @@ test "thin, wet ware has the spread that the equations give it" (seed: u32) {
   var body = Body.of(load), widest = 0.0, truly_widest = 0.0
   for _ in 0..300 {
     kiln.run(1)
-    ware = kiln.cart_at(0)?.latest.ware else panic("it was pushed in")
+    ware = ware_in(kiln)
     widest = max(widest, ware.surface_celsius - ware.core_celsius)
     for _ in 0..steps_per_second {
       _ = body.step(air)

@@ -4,6 +4,7 @@ import random
 import ../air { Reading }
 import ../cart { History }
 import ../inputs { Burner, Load, Product, Setting, Zone }
+import ../results { cart_in, ware_in }
 import ../samples { basins, china, screens, zone }
 import ../tunnel { Kiln }
 
@@ -59,8 +60,7 @@ test "a stoppage of three days heats a load to the end, in one call or in many" 
 
   expect screens(split) == screens(whole)
   expect joules_held(whole).is_near(joules, 1.0)
-  core = whole.cart_at(0)?.latest.ware.core_celsius else panic("it was pushed in")
-  expect core.is_near(whole.reading_at(0).air_celsius, 1.0)
+  expect ware_in(whole).core_celsius.is_near(whole.reading_at(0).air_celsius, 1.0)
 }
 
 test "each of a thousand zones is held at its own setpoint" {
@@ -89,7 +89,7 @@ test "a dry load agrees with the equations of heat, solved in small plain steps"
     }
 
     // The kiln's own steps are a second long, and nothing here moves by a degree in one.
-    cart = kiln.cart_at(0) else panic("it was pushed in")
+    cart = cart_in(kiln)
     expect kiln.reading_at(0).air_celsius.is_near(near, 1.0)
     expect cart.latest.ware.surface_celsius.is_near(surface, 1.0)
     expect cart.latest.ware.core_celsius.is_near(core, 1.0)
@@ -162,7 +162,7 @@ test "at the ends of every range, nothing overshoots, gets wetter or is unfired"
         expect low - margin <= kiln.reading_at(position).air_celsius <= high + margin
         expect 0.0 <= kiln.reading_at(position).burner_kw <= zones[position].burner.max_kw
         was = before.cart_at(position)?.latest.ware else continue
-        ware = kiln.cart_at(position)?.latest.ware else panic("carts don't move in a run")
+        ware = ware_in(kiln, position)
         expect low - margin <= ware.surface_celsius <= high + margin
         expect low - margin <= ware.core_celsius <= high + margin
         expect 0.0 <= ware.moisture_percent <= was.moisture_percent

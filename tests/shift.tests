@@ -3,6 +3,7 @@
 import ../cart { Breach, History, Margin, Report, Snapshot }
 import ../inputs { Burner, Limits, Load, Product }
 import ../limits { Limit, Verdict }
+import ../results { cart_in, ware_in }
 import ../samples { basins, china, screens, zone }
 import ../tunnel { Kiln }
 import ../ware { Ware }
@@ -161,8 +162,7 @@ type Shift { kiln: Kiln, log: List<Logged?>, clock: Size = 0, reports: List<Repo
 
 // The model takes only the state of the ware from the kiln, and keeps its own time and places.
 fn Shift.snapshot(self, position: Size) -> Snapshot {
-  cart = @kiln.cart_at(position) else panic("the log has a cart here")
-  Snapshot { second: @clock, position, ware: cart.latest.ware }
+  Snapshot { second: @clock, position, ware: ware_in(@kiln, position) }
 }
 
 fn Shift.wait(edit self, seconds: Size) {
@@ -260,8 +260,7 @@ fn work(steps: [Step]) -> List<Report> {
 
     for position, slot in shift.log {
       logged = slot else continue
-      cart = shift.kiln.cart_at(position) else panic("the log has a cart here")
-      expect_margins(cart, logged.margins)
+      expect_margins(cart_in(shift.kiln, position), logged.margins)
     }
   }
 

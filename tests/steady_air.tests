@@ -3,6 +3,7 @@
 import random
 import ../inputs { Load, Product, Setting, Zone }
 import ../limits { Limit }
+import ../results { finish }
 import ../samples { basins, china, tough_basins, zone }
 import ../tunnel { Kiln }
 
@@ -60,7 +61,7 @@ test "a thin load downwind of a light lining isn't blamed for a shock" {
   _ = kiln.push(thin)
   kiln.run(100)
   _ = kiln.push_gap()
-  report = kiln.push_gap() else panic("it was pushed in")
+  report = finish(edit kiln)
   margin = report.history.margins[Int(Limit.heating_shock)] else panic("it always applies")
   expect report.verdict == :sound and (20.0 - margin.room).is_near(17.0, 1.0)
 }

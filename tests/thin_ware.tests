@@ -3,6 +3,7 @@
 
 import ../inputs { Limits, Load, Product, Zone }
 import ../limits { Limit }
+import ../results { broken_limits, finish }
 import ../samples { basins, china, zone }
 import ../tunnel { Kiln }
 
@@ -34,8 +35,7 @@ fn broken(load: Load, air_celsius: F64, slowness: Int) -> List<Limit> {
   product = Product { ..load.product, drying_minutes: load.product.drying_minutes * F64(slowness) }
   _ = kiln.push(Load { ..load, product, dry_kg: load.dry_kg * F64(slowness) })
   kiln.run(300 * slowness)
-  report = kiln.push_gap() else panic("it was pushed in")
-  report.history.breaches.map(breach => breach.limit)
+  broken_limits(finish(edit kiln).history)
 }
 
 test "drying isn't blamed for a spread that the wall never had" {
