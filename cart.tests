@@ -1,5 +1,5 @@
 import ./results { broken_limits }
-import ./samples { basins }
+import ./samples { basins, dry_basins }
 
 // Heats or cools the 400 kg of a sample load at a steady rate, in degrees per minute.
 fn Cart.ramp(edit self, rate: F64, minutes: Int) {
@@ -10,7 +10,7 @@ fn Cart.ramp(edit self, rate: F64, minutes: Int) {
   }
 }
 
-fn dry_cart() -> Cart { Cart.enter(Load { ..basins(1), moisture_percent: 0.0 }, 100) }
+fn dry_cart() -> Cart { Cart.enter(dry_basins(1), 100) }
 
 fn Cart.fire_gently(edit self, hold_minutes: Int) {
   while @history.latest.ware.core_celsius < 1195.0 { @ramp(2.0, 1) }

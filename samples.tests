@@ -5,14 +5,23 @@ import ./cart { History }
 import ./inputs { Burner, Limits, Load, Product, Zone }
 import ./tunnel { Kiln }
 
-pub fn zone(positions: Int, setpoint_celsius: F64 = 20.0, max_kw: F64 = 0.0) -> Zone {
+pub fn zone(
+  positions: Int,
+  setpoint_celsius: F64 = 20.0,
+  max_kw: F64 = 0.0,
+  lining: F64 = 300.0,
+  loss: F64 = 8.0,
+) -> Zone {
   Zone {
     positions,
     burner: Burner { setpoint_celsius, max_kw },
-    lining_kj_per_degree: 300.0,
-    loss_watts_per_degree: 8.0,
+    lining_kj_per_degree: lining,
+    loss_watts_per_degree: loss,
   }
 }
+
+// The same zone, with walls that lose no heat.
+pub fn sealed(leaky: Zone) -> Zone { Zone { ..leaky, loss_watts_per_degree: 0.0 } }
 
 pub const china = Product {
   wall_mm: 20.0,
@@ -40,22 +49,28 @@ pub fn basins(id: Int) -> Load {
 
 pub fn dry_basins(id: Int) -> Load { Load { ..basins(id), moisture_percent: 0.0 } }
 
-pub fn tough_basins(id: Int) -> Load {
-  limits = Limits {
-    ..china.limits,
-    heating_spread: 3000.0,
-    cooling_spread: 3000.0,
-    quartz_spread: 3000.0,
-    exit_celsius: 2000.0,
-  }
+pub const uncrackable = Limits {
+  ..china.limits,
+  dry_percent: 100.0,
+  heating_spread: 3000.0,
+  cooling_spread: 3000.0,
+  quartz_spread: 3000.0,
+  exit_celsius: 2000.0,
+}
 
-  Load { ..dry_basins(id), product: Product { ..china, limits } }
+pub fn with_limits(load: Load, limits: Limits) -> Load {
+  Load { ..load, product: Product { ..load.product, limits } }
+}
+
+pub fn tough_basins(id: Int) -> Load { with_limits(dry_basins(id), uncrackable) }
+
+// The same load, with another wall, and the mass that gives it the sample's density.
+pub fn with_wall(load: Load, wall_mm: F64) -> Load {
+  Load { ..load, product: Product { ..load.product, wall_mm }, dry_kg: load.area_m2 * wall_mm }
 }
 
 // A kiln of one zone that loses no heat, with its fan and its burners off.
-pub fn sealed_kiln(positions: Int) -> Kiln {
-  Kiln.new([Zone { ..zone(positions), loss_watts_per_degree: 0.0 }], 20.0, 0.0)
-}
+pub fn sealed_kiln(positions: Int) -> Kiln { Kiln.new([sealed(zone(positions))], 20.0, 0.0) }
 
 // The same kiln, with burners that have taken one second to bring its air to a temperature.
 pub fn kiln_held_at(setpoint_celsius: F64, positions: Int) -> Kiln {

@@ -1,4 +1,4 @@
-import ./samples { basins, china }
+import ./samples { basins, china, dry_basins }
 
 fn Ware.hold_in_air(edit self, load: Load, air_celsius: F64, seconds: Int) {
   for _ in 0..seconds {
@@ -33,20 +33,14 @@ test "on a steady ramp the core lags by the textbook amount for a slab" {
 }
 
 test "a load as light as foil follows the air, and doesn't overshoot" {
-  foil = Load {
-    ..basins(1),
-    dry_kg: 0.001,
-    moisture_percent: 0.0,
-    product: Product { ..china, wall_mm: 0.1 },
-  }
-
+  foil = Load { ..dry_basins(1), dry_kg: 0.001, product: Product { ..china, wall_mm: 0.1 } }
   var ware = Ware.unfired(foil)
   ware.hold_in_air(foil, 1200.0, 1)
   expect 1190.0 < ware.core_celsius <= ware.surface_celsius <= 1200.0
 }
 
 fn firing_after_an_hour(celsius: F64) -> F64 {
-  load = Load { ..basins(1), celsius, moisture_percent: 0.0 }
+  load = Load { ..dry_basins(1), celsius }
   var ware = Ware.unfired(load)
   ware.hold_in_air(load, celsius, 3600)
   ware.firing_minutes

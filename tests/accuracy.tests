@@ -2,41 +2,28 @@
 
 import ../inputs { Load, Zone }
 import ../limits { Limit, Verdict }
-import ../results { cart_in, finish }
-import ../samples { kiln_held_at, tough_basins, zone }
-import ../tunnel { Kiln }
+import ../results { finish, fired_in_steps }
+import ../samples { kiln_held_at, tough_basins, with_wall, zone }
 
-// The sample load, with a wall of the same density.
-fn walled(wall_mm: F64, celsius: F64) -> Load {
-  var load = Load { ..tough_basins(1), dry_kg: 20.0 * wall_mm, celsius }
-  load.product.wall_mm = wall_mm
-  load
-}
-
-// Returns a dry load's widest spread in 100 seconds, to the nearest degree. Making everything
-// heavier is the same as taking shorter steps.
+// Returns the tough basin's widest spread in 100 seconds, to the nearest degree.
 fn widest_spread(place: Zone, load: Load, limit: Limit, steps_per_second: Int) -> F64 {
-  slowness = F64(steps_per_second)
-  heavy = Zone { ..place, lining_kj_per_degree: place.lining_kj_per_degree * slowness }
-  var kiln = Kiln.new([heavy], 20.0, 0.0)
-  kiln.run(steps_per_second)
-  _ = kiln.push(Load { ..load, dry_kg: load.dry_kg * slowness })
-  kiln.run(100 * steps_per_second)
-  cart = cart_in(kiln)
+  cart = fired_in_steps(place, load, 100, steps_per_second)
   margin = cart.margins[Int(limit)] else panic("it always applies")
   (3000.0 - margin.room).round()
 }
 
+const hot_basins = Load { ..tough_basins(1), celsius: 1200.0 }
+
 test "the one-second step reads a sudden heating's spread low" {
   (wall_mm, reads, truly) = each((20.0, 650.0, 655.0), (4.0, 216.0, 227.0), (1.0, 54.0, 63.0))
-  (blast, load) = (zone(1, 1200.0, 1e6), walled(wall_mm, 20.0))
+  (blast, load) = (zone(1, 1200.0, 1e6), with_wall(tough_basins(1), wall_mm))
   expect widest_spread(blast, load, :heating_shock, 1) == reads
   expect widest_spread(blast, load, :heating_shock, 1000) == truly
 }
 
 test "the one-second step reads a sudden cooling's spread low" {
   (wall_mm, reads, truly) = each((4.0, 47.0, 57.0), (1.0, 31.0, 47.0))
-  (cold, load) = (Zone { ..zone(1), lining_kj_per_degree: 3.0 }, walled(wall_mm, 1200.0))
+  (cold, load) = (zone(1, lining: 3.0), with_wall(hot_basins, wall_mm))
   expect widest_spread(cold, load, :cooling_shock, 1) == reads
   expect widest_spread(cold, load, :cooling_shock, 5000) == truly
 }
@@ -65,7 +52,7 @@ test "in that heating, the sample wall in 40 layers has a wider spread than its 
 test "rounding can leave exactly the least firing short, and tip exactly the most over" {
   (minutes, verdict) = each((40, Verdict.underfired), (150, Verdict.overfired))
   var kiln = kiln_held_at(1200.0, 1)
-  _ = kiln.push(walled(20.0, 1200.0))
+  _ = kiln.push(hot_basins)
   kiln.run(minutes * 60)
   report = finish(edit kiln)
   expect report.verdict == verdict

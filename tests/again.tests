@@ -1,10 +1,13 @@
 // Handing a load back, through the calls that a trainer has.
 
 import ../cart { History, Margin, Report }
-import ../inputs { Limits, Load, Product, Zone }
+import ../inputs { Limits, Load }
 import ../limits { Limit }
 import ../results { broken_limits, cart_in, finish, margin, told }
-import ../samples { basins, kiln_held_at, screens, sealed_kiln, tough_basins, zone }
+import ../samples {
+  basins, dry_basins, kiln_held_at, screens, sealed, sealed_kiln, tough_basins, uncrackable,
+  with_limits, zone,
+}
 import ../tunnel { Kiln }
 
 fn firing(history: History) -> F64 { history.latest.ware.firing_minutes }
@@ -73,15 +76,15 @@ test "a load gives its alarms afresh in each pass" {
   expect told(kiln.watch(2400)) == "496: 5 at 0 too_hot warning 49.9"
 }
 
-fn half_dried() -> Report {
-  var kiln = kiln_held_at(80.0, 1)
-  _ = kiln.push(basins(1))
-  finish(edit kiln, 3600)
+fn fired(load: Load, celsius: F64, seconds: Int) -> Report {
+  var kiln = kiln_held_at(celsius, 1)
+  _ = kiln.push(load)
+  finish(edit kiln, seconds)
 }
 
-fn kiln_in_a_cold_hall() -> Kiln {
-  Kiln.new([Zone { ..zone(2), loss_watts_per_degree: 0.0 }], 5.0, 0.0)
-}
+fn half_dried() -> Report { fired(basins(1), 80.0, 3600) }
+
+fn kiln_in_a_cold_hall() -> Kiln { Kiln.new([sealed(zone(2))], 5.0, 0.0) }
 
 test "a load keeps its water, and starts at the hall and the clock of the kiln that it goes into" {
   report = half_dried()
@@ -153,10 +156,8 @@ test "any finite firing is taken, and so are the ends of the water's range" {
 
 test "a second firing can't erase a crack risk" {
   // It's pulled out hot and underfired, and breaks no other limit.
-  tough = tough_basins(5)
-  limits = Limits { ..tough.product.limits, exit_celsius: 200.0 }
   var kiln = kiln_held_at(1200.0, 1)
-  _ = kiln.push(Load { ..tough, product: Product { ..tough.product, limits } })
+  _ = kiln.push(with_limits(dry_basins(5), Limits { ..uncrackable, exit_celsius: 200.0 }))
   cracked = finish(edit kiln, 2400)
   expect broken_limits(cracked.history) == [:hot_exit, :too_little_firing]
 
@@ -166,12 +167,6 @@ test "a second firing can't erase a crack risk" {
   unlisted = Report { ..cracked, history: History { ..cracked.history, breaches: [] } }
   expect kiln.push_again(each(cracked, relabeled, unlisted)) fails :crack_risk_on_record
   expect screens(kiln) == before
-}
-
-fn fired(load: Load, celsius: F64, seconds: Int) -> Report {
-  var kiln = kiln_held_at(celsius, 1)
-  _ = kiln.push(load)
-  finish(edit kiln, seconds)
 }
 
 test "a second firing can't mend a load that has slumped" {

@@ -1,16 +1,15 @@
 // Figures that the kiln is known to give, in each of the ways that it can work a second out. The
 // models allow it a degree or so, and wouldn't notice a small change.
 
-import ../inputs { Load, Zone }
+import ../inputs { Load }
 import ../results { ware_in }
-import ../samples { basins, dry_basins, sealed_kiln, zone }
+import ../samples { basins, dry_basins, sealed, sealed_kiln, zone }
 import ../tunnel { Kiln }
 
 fn air_in(kiln: Kiln) -> F64 { kiln.reading_at(0).air_celsius.round_to(2) }
 
 test "burners under a light lining run flat out, and ease off once the air is at their setpoint" {
-  light = Zone { ..zone(1, 1200.0, 1000.0), lining_kj_per_degree: 1.0, loss_watts_per_degree: 0.0 }
-  var kiln = Kiln.new([light], 20.0, 0.0)
+  var kiln = Kiln.new([sealed(zone(1, 1200.0, 1000.0, lining: 1.0))], 20.0, 0.0)
   _ = kiln.push(dry_basins(1))
   for _ in 0..331 {
     kiln.run(1)
@@ -39,7 +38,7 @@ test "a hot, wet load chills its own core within seconds" {
 }
 
 test "a frozen load chills the air, and then the hall warms both through the walls" {
-  var kiln = Kiln.new([Zone { ..zone(1), loss_watts_per_degree: 100.0 }], 20.0, 0.0)
+  var kiln = Kiln.new([zone(1, loss: 100.0)], 20.0, 0.0)
   _ = kiln.push(Load { ..dry_basins(1), celsius: -50.0 })
   kiln.run(1200)
   expect air_in(kiln) == -11.26

@@ -3,9 +3,9 @@
 
 import random
 import ../cart { Report }
-import ../inputs { Burner, Limits, Load, Product, Zone }
+import ../inputs { Burner, Load, Product, Zone }
 import ../results { finish, ware_in }
-import ../samples { china }
+import ../samples { china, uncrackable, with_limits }
 import ../tunnel { Kiln }
 
 const steps_per_second = 10
@@ -192,17 +192,7 @@ fn fire_both(edit rng: random.Rng, load: Load, earlier: (Report, Body)?) -> (Rep
 
 test "a load that's handed on from kiln to kiln agrees with the equations" (seed: u32) {
   var rng = random.new(seed)
-  drawn = some_load(edit rng)
-  uncrackable = Limits {
-    ..china.limits,
-    dry_percent: 100.0,
-    heating_spread: 3000.0,
-    cooling_spread: 3000.0,
-    quartz_spread: 3000.0,
-    exit_celsius: 2000.0,
-  }
-
-  load = Load { ..drawn, product: Product { ..drawn.product, limits: uncrackable } }
+  load = with_limits(some_load(edit rng), uncrackable)
   var pass = fire_both(edit rng, load, none)
   for _ in 0..2 { pass = fire_both(edit rng, load, pass) }
 }

@@ -5,7 +5,7 @@ import ../air { Reading }
 import ../cart { History }
 import ../inputs { Burner, Load, Product, Setting, Zone }
 import ../results { cart_in, ware_in }
-import ../samples { basins, china, screens, zone }
+import ../samples { basins, china, dry_basins, screens, sealed, zone }
 import ../tunnel { Kiln }
 
 // The heat that a kiln of sample zones holds above 0 C, less what its water will take to evaporate.
@@ -46,8 +46,7 @@ test "the burners' heat is held, or leaves by the walls or the flue" (pushes: Pu
 
 test "a stoppage of three days heats a load to the end, in one call or in many" {
   // The burner is too small ever to reach its setpoint, and nothing escapes.
-  sealed = Zone { ..zone(1, 2000.0, 2.0), loss_watts_per_degree: 0.0 }
-  var whole = Kiln.new([sealed], 20.0, 0.0)
+  var whole = Kiln.new([sealed(zone(1, 2000.0, 2.0))], 20.0, 0.0)
   _ = whole.push(basins(1))
   joules = joules_held(whole) + 2000.0 * 72.0 * 3600.0
 
@@ -73,7 +72,7 @@ test "each of a thousand zones is held at its own setpoint" {
 
 test "a dry load agrees with the equations of heat, solved in small plain steps" {
   var kiln = Kiln.new([zone(1), zone(1, 2000.0, 1000.0)], 20.0, 1.0)
-  _ = kiln.push(Load { ..basins(1), moisture_percent: 0.0 })
+  _ = kiln.push(dry_basins(1))
 
   var near = 20.0, far = 20.0, surface = 20.0, core = 20.0
   for _ in 0..30 {

@@ -4,12 +4,8 @@ import random
 import ../inputs { Load, Product, Setting, Zone }
 import ../limits { Limit }
 import ../results { finish }
-import ../samples { basins, china, tough_basins, zone }
+import ../samples { basins, china, sealed, tough_basins, zone }
 import ../tunnel { Kiln }
-
-fn sealed_zone(lining_kj_per_degree: F64, setpoint_celsius: F64, max_kw: F64) -> Zone {
-  Zone { ..zone(1, setpoint_celsius, max_kw), lining_kj_per_degree, loss_watts_per_degree: 0.0 }
-}
 
 // Returns the air after each of 0 to 70 seconds, which has to rise with the burners flat out.
 fn rising_air(heated: Zone, load: Load) -> List<F64> {
@@ -28,9 +24,9 @@ fn rising_air(heated: Zone, load: Load) -> List<F64> {
 test "the air rises smoothly over a load that takes up more heat than the lining" {
   huge = Load { ..basins(1), dry_kg: 200_000.0, area_m2: 10_000.0 }
   (heated, load, right) = each(
-    (sealed_zone(0.001, 1200.0, 1000.0), basins(1), [795.0, 796.0, 797.0, 797.0]),
-    (sealed_zone(1.0, 2000.0, 5000.0), basins(1), [1431.0, 1433.0, 1436.0, 1439.0]),
-    (sealed_zone(300.0, 2000.0, 1e6), huge, [1041.0, 1042.0, 1043.0, 1044.0]),
+    (sealed(zone(1, 1200.0, 1000.0, lining: 0.001)), basins(1), [795.0, 796.0, 797.0, 797.0]),
+    (sealed(zone(1, 2000.0, 5000.0, lining: 1.0)), basins(1), [1431.0, 1433.0, 1436.0, 1439.0]),
+    (sealed(zone(1, 2000.0, 1e6, lining: 300.0)), huge, [1041.0, 1042.0, 1043.0, 1044.0]),
   )
 
   air = rising_air(heated, load)
@@ -40,13 +36,13 @@ test "the air rises smoothly over a load that takes up more heat than the lining
 test "the air rises smoothly over thin, wet ware that dries fast" {
   product = Product { ..china, wall_mm: 2.0 }
   load = Load { ..basins(1), product, dry_kg: 10.0, moisture_percent: 50.0 }
-  _ = rising_air(Zone { ..sealed_zone(0.001, 2000.0, 3000.0), loss_watts_per_degree: 2000.0 }, load)
+  _ = rising_air(zone(1, 2000.0, 3000.0, lining: 0.001, loss: 2000.0), load)
 }
 
 test "the air rises smoothly over a surface that heats fast" {
   product = Product { ..china, wall_mm: 1.0, conductivity: 2.3, specific_heat: 1700.0 }
   load = Load { ..tough_basins(1), product, dry_kg: 290.0, area_m2: 14.0 }
-  _ = rising_air(Zone { ..sealed_zone(0.001, 2000.0, 9000.0), loss_watts_per_degree: 400.0 }, load)
+  _ = rising_air(zone(1, 2000.0, 9000.0, lining: 0.001, loss: 400.0), load)
 }
 
 test "a thin load downwind of a light lining isn't blamed for a shock" {
@@ -55,7 +51,10 @@ test "a thin load downwind of a light lining isn't blamed for a shock" {
   thin.product.limits.heating_spread = 20.0
   thin.product.limits.min_firing_minutes = 0.0
 
-  zones = [sealed_zone(0.001, 20.0, 0.0), sealed_zone(0.001, 2000.0, 1500.0)]
+  zones = [
+    sealed(zone(1, 20.0, 0.0, lining: 0.001)),
+    sealed(zone(1, 2000.0, 1500.0, lining: 0.001)),
+  ]
   var kiln = Kiln.new(zones, 20.0, 0.1)
   _ = kiln.push(tough_basins(1))
   _ = kiln.push(thin)
