@@ -1,8 +1,9 @@
 // Which inputs a kiln has to accept. These are the terms of the claims in tunnel.stet, and none of
 // this runs. The ranges themselves are those in the `Setting` table.
 
-import ./cart { Report, Snapshot }
 import ./inputs { Burner, Limits, Load, Product, Setting, Zone }
+import ./judging { is_verdict }
+import ./record { Report, Snapshot }
 
 // No range has NaN in it.
 pub spec fn allows(setting: Setting, value: F64) -> Bool { setting.low <= value <= setting.high }
@@ -71,3 +72,12 @@ pub spec fn is_valid_report(report: Report) -> Bool {
 }
 
 spec fn is_valid_moment(moment: Snapshot) -> Bool { moment.second >= 0 and moment.position >= 0 }
+
+// A trainer can change a report, so its verdict and its breaches may disagree. Either one counts.
+pub spec fn has_crack_risk(report: Report) -> Bool {
+  report.verdict == :crack_risk or is_verdict(:crack_risk, report.history.breaches)
+}
+
+pub spec fn was_too_hot(report: Report) -> Bool {
+  any breach in report.history.breaches { breach.limit == :too_hot }
+}

@@ -1,7 +1,7 @@
 // The crew's alarms: how they're set, and what a watched run gives.
 
-import ./cart { Margin }
 import ./limits { Limit }
+import ./record { Margin }
 
 // The warning distance of each alarm, indexed by `Limit`. It's none while the alarm is off.
 pub type Distances = [F64?; 8]

@@ -1,77 +1,16 @@
-// One cart's passage through the kiln, and the record of its margins and breaches. Only this module
-// can change a Cart, so nothing else can heat a load without judging it.
+// One cart's passage through the kiln. Only this module can change a Cart, so nothing can heat its
+// load without that being judged.
 
 import ./alarming { is_due }
 import ./alarms { Alarm, AlarmKind, Distances }
-import ./inputs { Limits, Load, Refusal, Setting }
+import ./inputs { Load }
 import ./judging {
-  agree, continues, extends, is_fair, is_in_order, is_no_better, is_on_record, is_true_of,
-  is_verdict, is_within_margins, keeps, keeps_through, lies_between, lower_of, stage_of,
-  ware_before, was_reached,
+  agree, continues, is_fair, is_in_order, is_on_record, is_true_of, is_within_margins, keeps,
+  lies_between, stage_of, ware_before, was_reached,
 }
-import ./limits { Limit, Stage, Verdict }
+import ./limits { Limit }
+import ./record { History, Report, Snapshot, verdict_of }
 import ./ware { Ware }
-
-// A load at one place and time. `second` is the kiln's clock. A kiln never gives a negative second
-// or position. They're plain numbers so that a damaged report can be refused, and doesn't stop the
-// call.
-pub data Snapshot { second: Int, position: Int, ware: Ware }
-
-// The first time that a load broke a limit. `at` is the load at the end of that second, when it may
-// have dried or left the quartz band already.
-pub data Breach { limit: Limit, at: Snapshot }
-
-// The least room that a load has had under a limit, in minutes for the two firing limits and
-// degrees for the rest. It's negative once the limit is broken. `at` is the load at the end of the
-// first second in which it had so little.
-pub data Margin { room: F64, at: Snapshot }
-
-pub type Margins = [Margin?; 8]
-
-// All that has happened to a cart so far.
-pub data History {
-  load: Load,
-  // The kiln's clock when the cart was pushed in.
-  entered_at: Int,
-  // The load as it is now, or in a report, as it left.
-  latest: Snapshot,
-  // The firing curve: the load as it left each position, starting with position 0.
-  departures: List<Snapshot> = [],
-  // One for each limit that was broken, earliest first. Ties are in the order of `Limit`.
-  breaches: List<Breach> = [],
-  // The margin for each limit, indexed by `Limit`. It's none until the limit has applied to the
-  // load.
-  margins: Margins = [none; 8],
-}
-
-// What a cart emerges with.
-pub data Report { verdict: Verdict, history: History }
-
-// Refuses a report that can't be handed back.
-pub fn Report.check(self) fails Refusal {
-  @history.load.check()
-  left = @history.latest.ware
-  Setting.moisture_percent.check(left.moisture_percent)
-  if not 0.0 <= left.firing_minutes < F64.infinity() { fail :impossible_firing }
-  if @history.has_negative_second_or_position() { fail :negative_second_or_position }
-
-  // A new cart's record starts afresh, so a good second firing would erase these.
-  if @verdict == :crack_risk or verdict_of(@history.breaches) == :crack_risk {
-    fail :crack_risk_on_record
-  }
-
-  if @history.breaches.any(breach => breach.limit == :too_hot) { fail :too_hot_on_record }
-}
-
-fn History.has_negative_second_or_position(self) -> Bool {
-  @entered_at < 0
-    or @latest.is_negative()
-    or @departures.any(point => point.is_negative())
-    or @breaches.any(breach => breach.at.is_negative())
-    or @margins.any(slot => slot is some(margin) and margin.at.is_negative())
-}
-
-fn Snapshot.is_negative(self) -> Bool { @second < 0 or @position < 0 }
 
 pub type Cart {
   pub readonly history: History,
@@ -154,21 +93,16 @@ pub proof fn no_margin_flatters(cart: Cart, age: Int) {
     and not room > figures.peak_celsius - max(ware.surface_celsius, ware.core_celsius)
 }
 
-// `firing_minutes` is what the load has had in earlier passes.
-pub fn Cart.enter(load: Load, second: Size, firing_minutes: F64 = 0.0) -> Cart {
+// `ware` is the state that the load is in as it enters.
+pub fn Cart.enter(load: Load, ware: Ware, second: Size) -> Cart {
   claim identical(result.history.load, load) and result.history.entered_at == second
   claim result.history.latest.second == second and result.history.latest.position == 0
   claim identical(result.past, [result.history.latest]) and result.given.is_empty()
-  claim identical(result.history.latest.ware, Ware {
-    surface_celsius: load.celsius,
-    core_celsius: load.celsius,
-    moisture_percent: load.moisture_percent,
-    firing_minutes,
-  })
+  claim identical(result.history.latest.ware, ware)
 
-  latest = Snapshot { second, position: 0, ware: Ware { ..Ware.unfired(load), firing_minutes } }
+  latest = Snapshot { second, position: 0, ware }
   var history = History { load, entered_at: second, latest }
-  history.judge(:inside, latest.ware)
+  history.judge(:inside, ware)
   Cart { history, past: proof_only([latest]) }
 }
 
@@ -268,75 +202,4 @@ pub fn Cart.leave(take self) -> Report {
   history.departures.push(history.latest)
   history.judge(:at_exit, history.latest.ware)
   Report { verdict: verdict_of(history.breaches), history }
-}
-
-// Records each limit that the load has broken since it was `before`, unless it's on record already,
-// and each margin that has fallen.
-inline fn History.judge(edit self, stage: Stage, before: Ware) {
-  record_breaches(edit @breaches, @load.product.limits, stage, before, @latest)
-  record_margins(edit @margins, @load.product.limits, stage, before, @latest)
-}
-
-fn record_margins(
-  edit margins: Margins,
-  figures: Limits,
-  stage: Stage,
-  before: Ware,
-  now: Snapshot,
-) {
-  claim every limit: Limit {
-    identical(
-      margins[Int(limit)],
-      if stage_of(limit) == stage {
-        lower_of((old margins)[Int(limit)], limit.room(figures, before, now.ware), now)
-      } else {
-        (old margins)[Int(limit)]
-      },
-    )
-  }
-
-  for limit in Limit.all {
-    if limit.stage != stage { continue }
-    room = limit.room(figures, before, now.ware) else continue
-    if margins[Int(limit)] is some(least) and least.room <= room { continue }
-    margins[Int(limit)] = Margin { room, at: now }
-  }
-}
-
-fn record_breaches(
-  edit breaches: List<Breach>,
-  figures: Limits,
-  stage: Stage,
-  before: Ware,
-  now: Snapshot,
-) {
-  proved require is_in_order(breaches), every breach in breaches { breach.at.second <= now.second }
-  claim extends(breaches, old breaches) and is_in_order(breaches)
-  claim is_on_record(breaches, figures, stage, before, now)
-  claim every i in (old breaches).size..breaches.size {
-    identical(breaches[i].at, now)
-      and stage_of(breaches[i].limit) == stage
-      and not keeps_through(before, now.ware, breaches[i].limit, figures)
-  }
-
-  for limit in Limit.all {
-    invariant every breach in breaches { breach.at.second <= now.second }
-
-    if limit.stage == stage
-        and not limit.is_kept(figures, before, now.ware)
-        and not breaches.any(breach => breach.limit == limit) {
-      breaches.push(Breach { limit, at: now })
-    }
-  }
-}
-
-fn verdict_of(breaches: [Breach]) -> Verdict {
-  claim is_verdict(result, breaches)
-
-  var worst = Verdict.sound
-  for breach in breaches {
-    if Int(breach.limit.verdict) > Int(worst) { worst = breach.limit.verdict }
-  }
-
-  worst
 }

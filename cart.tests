@@ -1,3 +1,4 @@
+import ./limits { Verdict }
 import ./results { broken_limits }
 import ./samples { basins, dry_basins }
 
@@ -10,7 +11,7 @@ fn Cart.ramp(edit self, rate: F64, minutes: Int) {
   }
 }
 
-fn dry_cart() -> Cart { Cart.enter(dry_basins(1), 100) }
+fn dry_cart() -> Cart { Cart.enter(dry_basins(1), Ware.unfired(dry_basins(1)), 100) }
 
 fn Cart.fire_gently(edit self, hold_minutes: Int) {
   while @history.latest.ware.core_celsius < 1195.0 { @ramp(2.0, 1) }
@@ -49,7 +50,8 @@ test "a crack risk outranks overfiring that came before it" {
 }
 
 test "a load is judged as it enters, even if no time passes" {
-  report = Cart.enter(Load { ..basins(1), celsius: 300.0 }, 0).leave()
+  hot = Load { ..basins(1), celsius: 300.0 }
+  report = Cart.enter(hot, Ware.unfired(hot), 0).leave()
   expect broken_limits(report.history) == [:steam, :hot_exit, :too_little_firing]
 }
 

@@ -1,9 +1,10 @@
 // What it means for a load to be judged fairly. These are the terms of the claims in limits.stet,
 // cart.stet and tunnel.stet, and none of this runs.
 
-import ./cart { Breach, Cart, History, Margin, Margins, Report, Snapshot }
+import ./cart { Cart }
 import ./inputs { Limits }
 import ./limits { Limit, Stage, Verdict }
+import ./record { Breach, History, Margin, Margins, Report, Snapshot }
 import ./ware { Ware }
 
 // README.md's table of limits, said again without the code's helpers, constants or columns. A
@@ -217,15 +218,6 @@ pub spec fn is_verdict(verdict: Verdict, breaches: [Breach]) -> Bool {
     :underfired => breaches.size > 0 and not overfired and not cracked
     :sound => breaches.size == 0
   }
-}
-
-// A trainer can change a report, so its verdict and its breaches may disagree. Either one counts.
-pub spec fn has_crack_risk(report: Report) -> Bool {
-  report.verdict == :crack_risk or is_verdict(:crack_risk, report.history.breaches)
-}
-
-pub spec fn was_too_hot(report: Report) -> Bool {
-  any breach in report.history.breaches { breach.limit == :too_hot }
 }
 
 // The report is of this cart, and has every limit that it broke, inside or at the exit, and no

@@ -1,9 +1,9 @@
 // Getting results out of a kiln and showing them, for the tests to share.
 
 import ./alarms { Watch }
-import ./cart { History, Report }
 import ./inputs { Load, Zone }
 import ./limits { Limit }
+import ./record { History, Report }
 import ./tunnel { Kiln }
 import ./ware { Ware }
 

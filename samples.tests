@@ -1,8 +1,8 @@
 // A works' kiln and loads, for the tests to share.
 
 import ./air { Reading }
-import ./cart { History }
 import ./inputs { Burner, Limits, Load, Product, Zone }
+import ./record { History }
 import ./tunnel { Kiln }
 
 pub fn zone(

@@ -4,8 +4,8 @@
 must only panic explicitly
 
 import ./accepting {
-  allows, is_valid_burner, is_valid_layout, is_valid_load, is_valid_report, is_valid_zone,
-  positions_in,
+  allows, has_crack_risk, is_valid_burner, is_valid_layout, is_valid_load, is_valid_report,
+  is_valid_zone, positions_in, was_too_hot,
 }
 import ./air { Reading }
 import ./alarming {
@@ -13,10 +13,12 @@ import ./alarming {
   lists,
 }
 import ./alarms { Alarm, AlarmKind, Distances, Watch }
-import ./cart { Cart, History, Report }
+import ./cart { Cart }
+import ./hand_back
 import ./inputs { Burner, Load, Refusal, Setting, Zone }
-import ./judging { continues, has_crack_risk, is_fair, stage_of, was_too_hot }
+import ./judging { continues, is_fair, stage_of }
 import ./limits { Limit }
+import ./record { History, Report }
 import ./ware { Ware }
 
 // The kiln and all that's in it.
@@ -178,11 +180,16 @@ export fn Kiln.push(edit self, load: Load) -> Report? fails Refusal {
       and identical(first.history.load, load)
       and first.history.entered_at == @clock
       and first.given.is_empty()
-      and identical(first.history.latest.ware.firing_minutes, 0.0)
+      and identical(first.history.latest.ware, Ware {
+        surface_celsius: load.celsius,
+        core_celsius: load.celsius,
+        moisture_percent: load.moisture_percent,
+        firing_minutes: 0.0,
+      })
   }
 
   load.check()
-  @shift(Cart.enter(load, @clock))
+  @shift(Cart.enter(load, Ware.unfired(load), @clock))
 }
 
 // Pushes in the load of a report, from any time or any kiln, as `push` does a new one. It's a new
@@ -240,15 +247,9 @@ export fn Kiln.push_again(edit self, report: Report) -> Report? fails Refusal {
       and first.history.breaches.any(breach => breach.limit == :too_much_firing)
   }
 
-  report.check()
-  left = report.history.latest.ware
-  load = Load {
-    ..report.history.load,
-    celsius: @hall_celsius,
-    moisture_percent: left.moisture_percent,
-  }
-
-  @shift(Cart.enter(load, @clock, left.firing_minutes))
+  hand_back.check(report)
+  (load, ware) = hand_back.reentering(report, @hall_celsius)
+  @shift(Cart.enter(load, ware, @clock))
 }
 
 // Moves every cart along as `push` does, and leaves a gap at the entrance.

@@ -1,8 +1,8 @@
 // Handing a load back, through the calls that a trainer has.
 
-import ../cart { History, Margin, Report }
 import ../inputs { Limits, Load }
 import ../limits { Limit }
+import ../record { History, Margin, Report }
 import ../results { broken_limits, cart_in, finish, margin, told }
 import ../samples {
   basins, dry_basins, kiln_held_at, screens, sealed, sealed_kiln, tough_basins, uncrackable,

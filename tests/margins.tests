@@ -1,11 +1,10 @@
 // Margins, through the calls that a trainer has.
 
-import ../cart { History }
 import ../inputs { Limits, Load, Product }
 import ../limits { Limit }
+import ../record { History }
 import ../results { broken_limits, cart_in, finish, margin }
 import ../samples { basins, china, dry_basins, kiln_held_at, sealed_kiln }
-import ../tunnel { Kiln }
 
 test "a load has margins as it enters, and gets the exit's two as it leaves" {
   var kiln = sealed_kiln(2)

@@ -2,8 +2,8 @@
 // solved here in small plain steps. Every figure is drawn, so each has to reach its own equation.
 
 import random
-import ../cart { Report }
 import ../inputs { Burner, Load, Product, Zone }
+import ../record { Report }
 import ../results { finish, ware_in }
 import ../samples { china, uncrackable, with_limits }
 import ../tunnel { Kiln }

@@ -2,8 +2,8 @@
 
 import random
 import ../air { Reading }
-import ../cart { History }
 import ../inputs { Burner, Load, Product, Setting, Zone }
+import ../record { History }
 import ../results { cart_in, ware_in }
 import ../samples { basins, china, dry_basins, screens, sealed, zone }
 import ../tunnel { Kiln }

@@ -1,8 +1,8 @@
 // Generated shifts of work, checked against a plain log of where each load was in every second.
 
-import ../cart { Breach, History, Margin, Report, Snapshot }
 import ../inputs { Burner, Limits, Load, Product }
 import ../limits { Limit, Verdict }
+import ../record { Breach, History, Margin, Report, Snapshot }
 import ../results { cart_in, ware_in }
 import ../samples { basins, china, screens, zone }
 import ../tunnel { Kiln }
