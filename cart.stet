@@ -1,14 +1,14 @@
 // One cart's passage through the kiln. Only this module can change a Cart, so nothing can heat its
 // load without that being judged.
 
-import ./alarming { is_due }
 import ./alarms { Alarm, AlarmKind, Distances }
 import ./inputs { Load }
-import ./judging {
+import ./limits { Limit }
+import ./proof_terms/alarms_due { is_due }
+import ./proof_terms/judging {
   agree, continues, is_fair, is_in_order, is_on_record, is_true_of, is_within_margins, keeps,
   lies_between, stage_of, ware_before, was_reached,
 }
-import ./limits { Limit }
 import ./record { History, Report, Snapshot, verdict_of }
 import ./ware { Ware }
 
@@ -74,24 +74,6 @@ pub type Cart {
 
   // **Never erased.**
   claim every method { continues(self, old self) }
-
-// The harm: a margin that tells the crew that there was more room than there was.
-pub proof fn no_margin_flatters(cart: Cart, age: Int) {
-  require 0 <= age < cart.past.size
-
-  spec ware = cart.past[age].ware
-  spec figures = cart.history.load.product.limits
-  claim cart.history.margins[Int(Limit.heating_shock)] is some(margin)
-    and not margin.room > figures.heating_spread - (ware.surface_celsius - ware.core_celsius)
-  claim cart.history.margins[Int(Limit.too_hot)] is some(margin)
-    and not margin.room > figures.peak_celsius - max(ware.surface_celsius, ware.core_celsius)
-
-  spec before = ware_before(cart.past, age)
-  prove Limit.heating_shock.room(figures, before, ware) is some(room)
-    and not room > figures.heating_spread - (ware.surface_celsius - ware.core_celsius)
-  prove Limit.too_hot.room(figures, before, ware) is some(room)
-    and not room > figures.peak_celsius - max(ware.surface_celsius, ware.core_celsius)
-}
 
 // `ware` is the state that the load is in as it enters.
 pub fn Cart.enter(load: Load, ware: Ware, second: Size) -> Cart {
@@ -202,4 +184,22 @@ pub fn Cart.leave(take self) -> Report {
   history.departures.push(history.latest)
   history.judge(:at_exit, history.latest.ware)
   Report { verdict: verdict_of(history.breaches), history }
+}
+
+// The harm: a margin that tells the crew that there was more room than there was.
+pub proof fn no_margin_flatters(cart: Cart, age: Int) {
+  require 0 <= age < cart.past.size
+
+  spec ware = cart.past[age].ware
+  spec figures = cart.history.load.product.limits
+  claim cart.history.margins[Int(Limit.heating_shock)] is some(margin)
+    and not margin.room > figures.heating_spread - (ware.surface_celsius - ware.core_celsius)
+  claim cart.history.margins[Int(Limit.too_hot)] is some(margin)
+    and not margin.room > figures.peak_celsius - max(ware.surface_celsius, ware.core_celsius)
+
+  spec before = ware_before(cart.past, age)
+  prove Limit.heating_shock.room(figures, before, ware) is some(room)
+    and not room > figures.heating_spread - (ware.surface_celsius - ware.core_celsius)
+  prove Limit.too_hot.room(figures, before, ware) is some(room)
+    and not room > figures.peak_celsius - max(ware.surface_celsius, ware.core_celsius)
 }

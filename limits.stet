@@ -1,7 +1,7 @@
 // When a limit is broken, and what that means for the load.
 
 import ./inputs { Limits }
-import ./judging { applies_through, keeps_through, room_at }
+import ./proof_terms/judging { applies_through, keeps_through, room_at }
 import ./ware { Ware }
 
 // What a load is fit for, from best to worst. A load gets the worst verdict that it has earned.

@@ -1,10 +1,10 @@
 // The record of a load's pass through the kiln, and how its breaches and margins get onto it.
 
 import ./inputs { Limits, Load }
-import ./judging {
+import ./limits { Limit, Stage, Verdict }
+import ./proof_terms/judging {
   extends, is_in_order, is_on_record, is_verdict, keeps_through, lower_of, stage_of,
 }
-import ./limits { Limit, Stage, Verdict }
 import ./ware { Ware }
 
 // A load at one place and time. `second` is the kiln's clock. A kiln never gives a negative second

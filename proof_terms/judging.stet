@@ -1,11 +1,11 @@
 // What it means for a load to be judged fairly. These are the terms of the claims in limits.stet,
-// cart.stet and tunnel.stet, and none of this runs.
+// record.stet, cart.stet and tunnel.stet, and none of this runs.
 
-import ./cart { Cart }
-import ./inputs { Limits }
-import ./limits { Limit, Stage, Verdict }
-import ./record { Breach, History, Margin, Margins, Report, Snapshot }
-import ./ware { Ware }
+import ../cart { Cart }
+import ../inputs { Limits }
+import ../limits { Limit, Stage, Verdict }
+import ../record { Breach, History, Margin, Margins, Report, Snapshot }
+import ../ware { Ware }
 
 // README.md's table of limits, said again without the code's helpers, constants or columns. A
 // number that's NaN keeps no limit that depends on it.

@@ -1,9 +1,9 @@
 // Which inputs a kiln has to accept. These are the terms of the claims in tunnel.stet, and none of
 // this runs. The ranges themselves are those in the `Setting` table.
 
-import ./inputs { Burner, Limits, Load, Product, Setting, Zone }
+import ../inputs { Burner, Limits, Load, Product, Setting, Zone }
+import ../record { Report, Snapshot }
 import ./judging { is_verdict }
-import ./record { Report, Snapshot }
 
 // No range has NaN in it.
 pub spec fn allows(setting: Setting, value: F64) -> Bool { setting.low <= value <= setting.high }

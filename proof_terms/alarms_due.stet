@@ -1,9 +1,9 @@
 // When an alarm is due, and what it means to give it. These are the terms of the claims in
 // cart.stet and tunnel.stet, and none of this runs.
 
-import ./alarms { Alarm, AlarmKind, Distances }
-import ./cart { Cart }
-import ./limits { Limit }
+import ../alarms { Alarm, AlarmKind, Distances }
+import ../cart { Cart }
+import ../limits { Limit }
 
 // README.md's rule, said again without the code's helpers.
 pub spec fn is_due(cart: Cart, limit: Limit, kind: AlarmKind, distances: Distances) -> Bool {
