@@ -1,10 +1,10 @@
 // The crew's alarms: how they're set, and what a watched run gives.
 
-import ./limits { Limit }
+import ./limits { Limit, limit_count }
 import ./record { Margin }
 
 // The warning distance of each alarm, indexed by `Limit`. It's none while the alarm is off.
-pub type Distances = [F64?; 8]
+pub type Distances = [F64?; limit_count]
 
 // A warning is for a margin that's below the alarm's distance, but isn't negative.
 pub type AlarmKind = warning | broken

@@ -22,6 +22,8 @@ pub table Limit     | verdict: Verdict | stage: Stage {
   too_little_firing | :underfired      | :at_exit
 }
 
+pub const limit_count = Limit.all.size
+
 // Quartz changes its size at 573 C, and a real body goes through that change over a band.
 const quartz_from_celsius = 553.0
 const quartz_to_celsius = 593.0

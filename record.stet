@@ -1,7 +1,7 @@
 // The record of a load's pass through the kiln, and how its breaches and margins get onto it.
 
 import ./inputs { Limits, Load }
-import ./limits { Limit, Stage, Verdict }
+import ./limits { Limit, Stage, Verdict, limit_count }
 import ./proof_terms/judging {
   extends, is_in_order, is_on_record, is_verdict, keeps_through, lower_of, stage_of,
 }
@@ -21,7 +21,7 @@ pub data Breach { limit: Limit, at: Snapshot }
 // first second in which it had so little.
 pub data Margin { room: F64, at: Snapshot }
 
-pub type Margins = [Margin?; 8]
+pub type Margins = [Margin?; limit_count]
 
 // All that has happened to a cart so far.
 pub data History {
@@ -36,7 +36,7 @@ pub data History {
   breaches: List<Breach> = [],
   // The margin for each limit, indexed by `Limit`. It's none until the limit has applied to the
   // load.
-  margins: Margins = [none; 8],
+  margins: Margins = [none; limit_count],
 }
 
 // What a cart emerges with.

@@ -13,7 +13,7 @@ import ./alarms { Alarm, AlarmKind, Distances, Watch }
 import ./cart { Cart }
 import ./hand_back
 import ./inputs { Burner, Load, Refusal, Setting, Zone }
-import ./limits { Limit }
+import ./limits { Limit, limit_count }
 import ./proof_terms/accepting {
   allows, has_crack_risk, is_valid_burner, is_valid_layout, is_valid_load, is_valid_report,
   is_valid_zone, positions_in, was_too_hot,
@@ -35,7 +35,7 @@ pub type Kiln {
   readings: List<Reading>,
   carts: List<Cart?>,
   clock: Size = 0,
-  distances: Distances = [none; 8],
+  distances: Distances = [none; limit_count],
 } where 1 <= readings.size == carts.size
   claim every reading in @readings { reading.zone < @zones.size }
 
@@ -96,7 +96,7 @@ export fn Kiln.push(edit self, load: Load) -> Report? fails Refusal {
   claim succeeds == is_valid_load(load)
   claim if fails { identical(self, old self) }
   claim if succeeds { is_pushed(@carts, old @carts, result) }
-  claim if succeeds { have_given_the_same(@carts, old @carts, 1) }
+  claim if succeeds { have_given_the_same(@carts, old @carts, positions_moved: 1) }
   claim identical(self, Kiln { ..old self, carts: @carts })
 
   claim if succeeds {
@@ -125,7 +125,7 @@ export fn Kiln.push_again(edit self, report: Report) -> Report? fails Refusal {
     == (is_valid_report(report) and not has_crack_risk(report) and not was_too_hot(report))
   claim if fails { identical(self, old self) }
   claim if succeeds { is_pushed(@carts, old @carts, result) }
-  claim if succeeds { have_given_the_same(@carts, old @carts, 1) }
+  claim if succeeds { have_given_the_same(@carts, old @carts, positions_moved: 1) }
   claim identical(self, Kiln { ..old self, carts: @carts })
 
   // It's the same load at the hall's temperature, with exactly the water and firing that it had.
@@ -179,7 +179,7 @@ export fn Kiln.push_again(edit self, report: Report) -> Report? fails Refusal {
 // Moves every cart along as `push` does, and leaves a gap at the entrance.
 export fn Kiln.push_gap(edit self) -> Report? {
   claim is_pushed(@carts, old @carts, result) and @carts[0] is none
-  claim have_given_the_same(@carts, old @carts, 1)
+  claim have_given_the_same(@carts, old @carts, positions_moved: 1)
   claim identical(self, Kiln { ..old self, carts: @carts })
 
   @shift(none)
@@ -188,7 +188,7 @@ export fn Kiln.push_gap(edit self) -> Report? {
 fn Kiln.shift(edit self, take entering: Cart?) -> Report? {
   proved require stands_at(entering, 0, @clock)
   claim is_pushed(@carts, old @carts, result) and identical(@carts[0], entering)
-  claim have_given_the_same(@carts, old @carts, 1)
+  claim have_given_the_same(@carts, old @carts, positions_moved: 1)
   claim identical(self, Kiln { ..old self, carts: @carts })
 
   last = @carts.size - 1
@@ -210,7 +210,8 @@ export fn Kiln.run(edit self, seconds: Int) fails Refusal {
   claim fails == (seconds < 0)
   claim if fails { identical(self, old self) } else { @clock == old @clock + seconds }
   claim if succeeds { @now() == (old self).now() + seconds }
-  claim has_same_settings(self, old self) and have_given_the_same(@carts, old @carts, 0)
+  claim has_same_settings(self, old self)
+    and have_given_the_same(@carts, old @carts, positions_moved: 0)
   claim if succeeds { identical(after_seconds(old self, seconds), some(self)) }
 
   if seconds < 0 { fail :negative_time }
@@ -279,7 +280,7 @@ export fn Kiln.watch(edit self, seconds: Int) -> Watch fails Refusal {
   while due.is_empty() and passed < seconds {
     invariant 0 <= passed <= seconds and are_all_due(due, @carts, @distances)
     invariant identical(after_seconds(old self, passed), some(self))
-    invariant have_given_the_same(@carts, old @carts, 0)
+    invariant have_given_the_same(@carts, old @carts, positions_moved: 0)
     invariant every earlier in 0..passed {
       after_seconds(old self, earlier) is some(plain) and is_quiet(plain.carts, @distances)
     }
@@ -337,7 +338,8 @@ fn Kiln.alarms_due(self) -> List<Alarm> {
 // Passes one second, following the air from the exit to the entrance.
 fn Kiln.tick(edit self) {
   claim is_unmoved(@carts, old @carts) and @clock == old @clock + 1
-  claim has_same_settings(self, old self) and have_given_the_same(@carts, old @carts, 0)
+  claim has_same_settings(self, old self)
+    and have_given_the_same(@carts, old @carts, positions_moved: 0)
 
   @clock += 1
   var arriving = air.stream(@air_kg_per_second, @hall_celsius)

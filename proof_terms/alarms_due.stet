@@ -80,11 +80,11 @@ pub spec fn have_given(after: [Cart?], before: [Cart?], alarms: [Alarm]) -> Bool
   }
 }
 
-// No alarm has been used up, or forgotten. `moved` is how far the carts have moved.
-pub spec fn have_given_the_same(after: [Cart?], before: [Cart?], moved: Int) -> Bool {
+// No alarm has been used up, or forgotten, while the carts moved along by so many positions.
+pub spec fn have_given_the_same(after: [Cart?], before: [Cart?], positions_moved: Int) -> Bool {
   every position, slot in after {
-    if 0 <= position - moved < before.size {
-      identical(slot?.given, before[position - moved]?.given)
+    if 0 <= position - positions_moved < before.size {
+      identical(slot?.given, before[position - positions_moved]?.given)
     }
   }
 }
