@@ -19,8 +19,8 @@ spec fn is_same(later: Cart?, earlier: Cart?) -> Bool {
 }
 
 // **Order.** Only a push moves a cart, so each export that edits a kiln claims either this or
-// `is_pushed`, and test/hosts.sh sees that none is left out. One `claim every method` would say the
-// same, but the C header lists that form as not proved, even when it is.
+// `is_pushed`, and test/header.sh sees that none is left out. One `claim every method` would say
+// the same, but the C header lists that form as not proved, even when it is.
 spec fn is_unmoved(after: [Cart?], before: [Cart?]) -> Bool {
   after.size == before.size and every position, slot in after { is_same(slot, before[position]) }
 }
