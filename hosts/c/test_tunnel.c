@@ -14,6 +14,9 @@
     }                                                                     \
   } while (0)
 
+// LONGEST is the most positions that a kiln can have.
+enum { LONGEST = 1000, HOUR = 3600, LIMIT_COUNT = tunnel_Limit_too_little_firing + 1 };
+
 static tunnel_Kiln kiln_of(const tunnel_Zone *layout, size_t count) {
   tunnel_KilnOrRefusal made =
       tunnel_Kiln_new((tunnel_ZoneSlice){layout, count}, HALL_CELSIUS, AIR_KG_PER_SECOND);
@@ -94,22 +97,26 @@ static void a_typing_mistake_is_refused_and_the_kiln_goes_on(void) {
   tunnel_drop_Kiln(&kiln);
 }
 
-static void the_longest_kiln_keeps_its_order_through_a_stoppage(void) {
-  enum { LENGTH = 1000, STOPPAGE = 3600 };
-  tunnel_Zone zone = zones[FIRING];
-  zone.positions = LENGTH;
+// Stretches a zone to the longest kiln, and fills it with loads 0 to 999 before any time passes.
+static tunnel_Kiln full_longest_kiln(tunnel_Zone zone, tunnel_Load (*load_of)(int64_t number)) {
+  zone.positions = LONGEST;
   tunnel_Kiln kiln = kiln_of(&zone, 1);
-  for (int64_t id = 0; id < LENGTH; id++) CHECK(!push(&kiln, basins(id)).is_some);
+  for (int64_t number = 0; number < LONGEST; number++) CHECK(!push(&kiln, load_of(number)).is_some);
+  return kiln;
+}
 
-  run(&kiln, STOPPAGE);
-  for (int64_t id = 0; id < LENGTH; id++) {
+static void the_longest_kiln_keeps_its_order_through_a_stoppage(void) {
+  tunnel_Kiln kiln = full_longest_kiln(zones[FIRING], basins);
+
+  run(&kiln, HOUR);
+  for (int64_t id = 0; id < LONGEST; id++) {
     tunnel_ReportOrNone out = tunnel_Kiln_push_gap(&kiln);
     CHECK(out.is_some && out.value.history.load.id == id);
     CHECK(out.value.verdict == tunnel_Verdict_crack_risk);
-    CHECK(out.value.history.breaches.data[0].at.position == LENGTH - 1 - id);
+    CHECK(out.value.history.breaches.data[0].at.position == LONGEST - 1 - id);
     tunnel_drop_ReportOrNone(&out);
   }
-  CHECK(tunnel_Kiln_now(&kiln) == STOPPAGE);
+  CHECK(tunnel_Kiln_now(&kiln) == HOUR);
   tunnel_drop_Kiln(&kiln);
 }
 
@@ -211,19 +218,20 @@ static void a_warning_comes_in_time_to_save_the_carts_in_the_fire(void) {
   }
 }
 
+static tunnel_Load basins_that_share_an_id(int64_t number) {
+  (void)number;
+  return basins(7);
+}
+
 static void every_cart_of_the_longest_kiln_gives_each_alarm_once(void) {
-  enum { LENGTH = 1000, STOPPAGE = 3600 };
-  tunnel_Zone zone = zones[FIRING];
-  zone.positions = LENGTH;
-  tunnel_Kiln kiln = kiln_of(&zone, 1);
-  for (int64_t i = 0; i < LENGTH; i++) CHECK(!push(&kiln, basins(7)).is_some);
+  tunnel_Kiln kiln = full_longest_kiln(zones[FIRING], basins_that_share_an_id);
   for (int i = 0; i < ALARM_COUNT; i++) {
     CHECK(tunnel_Kiln_set_alarm(&kiln, alarms[i].limit, 1e9).kind == tunnel_NothingOrRefusal_ok);
   }
 
-  static bool is_given[LENGTH][ALARM_COUNT][2];
-  while (tunnel_Kiln_now(&kiln) < STOPPAGE) {
-    tunnel_WatchOrRefusal watched = tunnel_Kiln_watch(&kiln, STOPPAGE - tunnel_Kiln_now(&kiln));
+  static bool is_given[LONGEST][ALARM_COUNT][2];
+  while (tunnel_Kiln_now(&kiln) < HOUR) {
+    tunnel_WatchOrRefusal watched = tunnel_Kiln_watch(&kiln, HOUR - tunnel_Kiln_now(&kiln));
     CHECK(watched.kind == tunnel_WatchOrRefusal_ok);
     for (size_t i = 0; i < watched.ok.alarms.size; i++) {
       tunnel_Alarm alarm = watched.ok.alarms.data[i];
@@ -233,7 +241,7 @@ static void every_cart_of_the_longest_kiln_gives_each_alarm_once(void) {
     tunnel_drop_Watch(&watched.ok);
   }
 
-  for (int64_t position = 0; position < LENGTH; position++) {
+  for (int64_t position = 0; position < LONGEST; position++) {
     CHECK(is_given[position][tunnel_Limit_heating_shock][tunnel_AlarmKind_warning]);
     tunnel_HistoryOrNone cart = tunnel_Kiln_cart_at(&kiln, position).ok;
     CHECK(cart.value.breaches.size > 0);
@@ -341,9 +349,10 @@ static tunnel_Report underfired_in(tunnel_Kiln *kiln) {
   return out.value;
 }
 
-// Hands back the report from `underfired_in`, with one of its seconds or positions changed.
-static void hand_back_with(tunnel_Kiln *kiln, tunnel_Report *report, int64_t *figure, int64_t value) {
-  int64_t original = *figure;
+// Hands a report back to an empty kiln of one position, with one of its seconds or positions set to
+// `value`. Unless that's negative, it has to go in now, with the firing that it left with.
+static void check_hand_back(tunnel_Kiln *kiln, tunnel_Report *report, int64_t *figure, int64_t value) {
+  int64_t original = *figure, now = tunnel_Kiln_now(kiln);
   *figure = value;
   tunnel_ReportOrNoneOrRefusal pushed = tunnel_Kiln_push_again(kiln, report);
   *figure = original;
@@ -351,28 +360,34 @@ static void hand_back_with(tunnel_Kiln *kiln, tunnel_Report *report, int64_t *fi
 
   tunnel_ReportOrNone out = tunnel_Kiln_push_gap(kiln);
   CHECK(out.is_some == (value >= 0));
-  if (out.is_some) CHECK(has_firing(&out.value, 25.7) && out.value.history.entered_at == 2401);
+  if (out.is_some) {
+    const tunnel_History *again = &out.value.history;
+    CHECK(again->latest.ware.firing_minutes == report->history.latest.ware.firing_minutes);
+    CHECK(again->entered_at == now);
+  }
   tunnel_drop_ReportOrNone(&out);
 }
 
 static void a_damaged_second_or_position_never_ends_the_program(void) {
   tunnel_Kiln kiln = held_kiln();
   tunnel_Report report = underfired_in(&kiln);
+  CHECK(has_firing(&report, 25.7) && tunnel_Kiln_now(&kiln) == 2401);
+
   tunnel_History *history = &report.history;
-  tunnel_Snapshot *moments[11] = {&history->latest, &history->departures.data[0],
-                                  &history->breaches.data[0].at};
+  tunnel_Snapshot *moments[3 + LIMIT_COUNT] = {&history->latest, &history->departures.data[0],
+                                               &history->breaches.data[0].at};
   int count = 3;
-  for (tunnel_Limit limit = 0; limit < 8; limit++) {
+  for (tunnel_Limit limit = 0; limit < LIMIT_COUNT; limit++) {
     tunnel_MarginOrNone *margin = &history->margins.data[limit];
     if (margin->is_some) moments[count++] = &margin->value.at;
   }
 
   const int64_t values[] = {INT64_MIN, -1, 0, 1000, (INT64_C(1) << 56) + 1, INT64_MAX};
   for (size_t i = 0; i < sizeof values / sizeof *values; i++) {
-    hand_back_with(&kiln, &report, &history->entered_at, values[i]);
+    check_hand_back(&kiln, &report, &history->entered_at, values[i]);
     for (int at = 0; at < count; at++) {
-      hand_back_with(&kiln, &report, &moments[at]->second, values[i]);
-      hand_back_with(&kiln, &report, &moments[at]->position, values[i]);
+      check_hand_back(&kiln, &report, &moments[at]->second, values[i]);
+      check_hand_back(&kiln, &report, &moments[at]->position, values[i]);
     }
   }
   tunnel_drop_Report(&report);
@@ -380,19 +395,15 @@ static void a_damaged_second_or_position_never_ends_the_program(void) {
 }
 
 static void every_cart_of_the_longest_kiln_goes_round_again_in_order(void) {
-  enum { LENGTH = 1000 };
-  tunnel_Zone zone = zones[FINAL_COOLING];
-  zone.positions = LENGTH;
-  tunnel_Kiln kiln = kiln_of(&zone, 1);
-  for (int64_t id = 0; id < LENGTH; id++) CHECK(!push(&kiln, basins(id)).is_some);
+  tunnel_Kiln kiln = full_longest_kiln(zones[FINAL_COOLING], basins);
 
-  tunnel_ReportOrNone out = push(&kiln, basins(LENGTH));
-  for (int64_t pushes = 1; pushes <= 2 * LENGTH; pushes++) {
+  tunnel_ReportOrNone out = push(&kiln, basins(LONGEST));
+  for (int64_t pushes = 1; pushes <= 2 * LONGEST; pushes++) {
     tunnel_ReportOrNone next = push_again(&kiln, &out.value);
     tunnel_drop_ReportOrNone(&out);
     out = next;
-    CHECK(out.is_some && out.value.history.load.id == pushes % (LENGTH + 1));
-    CHECK(out.value.history.departures.size == LENGTH);
+    CHECK(out.is_some && out.value.history.load.id == pushes % (LONGEST + 1));
+    CHECK(out.value.history.departures.size == LONGEST);
   }
   tunnel_drop_ReportOrNone(&out);
   tunnel_drop_Kiln(&kiln);
