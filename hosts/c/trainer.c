@@ -11,11 +11,23 @@
 // The first carts through an empty kiln are spoiled, so a drill starts after this many.
 enum { SETTLING_CARTS = 120 };
 
+// The kiln's clock when they have all gone in, and the upset begins.
+static const int64_t UPSET_SECOND = (int64_t)SETTLING_CARTS * PUSH_SECONDS;
+
 // The carts that are pushed in after the upset and followed to the exit, at the least.
 enum { FOLLOWING_CARTS = 18 };
 
 // A works may never recover, so a drill goes no further than this cart.
 enum { LAST_CART = 300 };
+
+// Every drill is some gaps and then a stoppage, and either may be 0.
+typedef struct {
+  int64_t gaps;
+  int64_t stopped_minutes;
+  // Whether it shows alarms and margins. The alarms stay on after the stoppage, since most of its
+  // harm is done once the carts move again.
+  bool has_alarms;
+} Drill;
 
 static _Noreturn void refused(tunnel_Refusal refusal) {
   tunnel_Text message = tunnel_Refusal_message(&refusal);
@@ -77,13 +89,6 @@ static void show_report(const tunnel_Kiln *kiln, const tunnel_Report *report) {
   }
 }
 
-// Shows what a push sent out, frees it, and waits until the next push is due.
-static void finish_push(tunnel_Kiln *kiln, tunnel_ReportOrNone out, bool is_shown) {
-  if (out.is_some && is_shown) show_report(kiln, &out.value);
-  tunnel_drop_ReportOrNone(&out);
-  run(kiln, PUSH_SECONDS);
-}
-
 static const char *unit_of(tunnel_Limit limit) {
   bool is_firing = limit == tunnel_Limit_too_much_firing || limit == tunnel_Limit_too_little_firing;
   return is_firing ? "minutes" : "degrees";
@@ -106,9 +111,9 @@ static void show_margins(const tunnel_Kiln *kiln, const tunnel_History *history)
   }
 }
 
-// Shows an alarm, with the minutes and seconds since the kiln's clock was at `start`.
-static void show_alarm(const tunnel_Kiln *kiln, const tunnel_Alarm *alarm, int64_t start) {
-  int64_t seconds = tunnel_Kiln_now(kiln) - start;
+// Shows an alarm, with the minutes and seconds since the upset began.
+static void show_alarm(const tunnel_Kiln *kiln, const tunnel_Alarm *alarm) {
+  int64_t seconds = tunnel_Kiln_now(kiln) - UPSET_SECOND;
   tunnel_Str kind = tunnel_AlarmKind_label(alarm->kind), limit = tunnel_Limit_label(alarm->limit);
   printf("alarm at %" PRId64 ":%02" PRId64 ": %.*s %.*s, cart %" PRId64 " at position %" PRId64
          " (%s), margin %.1f %s\n",
@@ -118,13 +123,11 @@ static void show_alarm(const tunnel_Kiln *kiln, const tunnel_Alarm *alarm, int64
 }
 
 // Lets all of the seconds pass, and shows each alarm as it comes.
-static void watch(tunnel_Kiln *kiln, int64_t seconds, int64_t start) {
+static void watch(tunnel_Kiln *kiln, int64_t seconds) {
   do {
     tunnel_WatchOrRefusal watched = tunnel_Kiln_watch(kiln, seconds);
     if (watched.kind != tunnel_WatchOrRefusal_ok) refused(watched.failed);
-    for (size_t i = 0; i < watched.ok.alarms.size; i++) {
-      show_alarm(kiln, &watched.ok.alarms.data[i], start);
-    }
+    for (size_t i = 0; i < watched.ok.alarms.size; i++) show_alarm(kiln, &watched.ok.alarms.data[i]);
     fflush(stdout);
     seconds -= watched.ok.seconds;
     tunnel_drop_Watch(&watched.ok);
@@ -141,49 +144,72 @@ static bool holds_a_spoiled_cart(const tunnel_Kiln *kiln) {
   return false;
 }
 
-// Pushes on after an upset and shows each cart that comes out, until the kiln has recovered. A drill
-// with alarms times them from `start`.
-static void follow_carts(tunnel_Kiln *kiln, bool has_alarms, int64_t start) {
-  for (int64_t id = SETTLING_CARTS + 1;; id++) {
+// Whether the kiln has recovered, now that this cart has come out.
+static bool has_recovered(const tunnel_Kiln *kiln, const tunnel_Report *report) {
+  return report->history.load.id >= SETTLING_CARTS + FOLLOWING_CARTS &&
+         report->verdict == tunnel_Verdict_sound && !holds_a_spoiled_cart(kiln);
+}
+
+typedef enum { GOING_ON, RECOVERED, GAVE_UP } Progress;
+
+// Shows what a push sent out, frees it, and returns where that leaves the drill.
+static Progress unload(const tunnel_Kiln *kiln, Drill drill, tunnel_ReportOrNone out) {
+  Progress progress = GOING_ON;
+  if (out.is_some) {
+    show_report(kiln, &out.value);
+    if (drill.has_alarms) show_margins(kiln, &out.value.history);
+    if (has_recovered(kiln, &out.value)) progress = RECOVERED;
+    else if (out.value.history.load.id == LAST_CART) progress = GAVE_UP;
+  }
+  tunnel_drop_ReportOrNone(&out);
+  return progress;
+}
+
+static void pass_time(tunnel_Kiln *kiln, Drill drill, int64_t seconds) {
+  if (drill.has_alarms) watch(kiln, seconds);
+  else run(kiln, seconds);
+}
+
+// Brings a new kiln to steady running, and shows nothing.
+static void settle(tunnel_Kiln *kiln) {
+  for (int64_t id = 1; id <= SETTLING_CARTS; id++) {
     tunnel_ReportOrNone out = push(kiln, id);
-    if (out.is_some) {
-      show_report(kiln, &out.value);
-      if (has_alarms) show_margins(kiln, &out.value.history);
-      int64_t out_id = out.value.history.load.id;
-      bool is_sound = out.value.verdict == tunnel_Verdict_sound;
-      tunnel_drop_ReportOrNone(&out);
-
-      bool may_end = out_id >= SETTLING_CARTS + FOLLOWING_CARTS;
-      if (may_end && is_sound && !holds_a_spoiled_cart(kiln)) return;
-      if (out_id == LAST_CART) {
-        printf("the kiln hadn't recovered by cart %d\n", LAST_CART);
-        return;
-      }
-    }
-
-    if (has_alarms) watch(kiln, PUSH_SECONDS, start);
-    else run(kiln, PUSH_SECONDS);
+    tunnel_drop_ReportOrNone(&out);
+    run(kiln, PUSH_SECONDS);
   }
 }
 
-static void plain_drill(tunnel_Kiln *kiln, int64_t gaps, int64_t stopped_minutes) {
-  for (int64_t i = 0; i < gaps; i++) finish_push(kiln, tunnel_Kiln_push_gap(kiln), true);
-  run(kiln, stopped_minutes * 60);
-  show_kiln(kiln);
-  follow_carts(kiln, false, 0);
-}
-
-// The alarms stay on after the stoppage, since most of its harm is done once the carts move again.
-static void alarm_drill(tunnel_Kiln *kiln, int64_t stopped_minutes) {
+static void set_alarms(tunnel_Kiln *kiln) {
   for (int i = 0; i < ALARM_COUNT; i++) {
     tunnel_NothingOrRefusal set = tunnel_Kiln_set_alarm(kiln, alarms[i].limit, alarms[i].distance);
     if (set.kind != tunnel_NothingOrRefusal_ok) refused(set.failed);
   }
+}
 
-  int64_t start = tunnel_Kiln_now(kiln);
-  watch(kiln, stopped_minutes * 60, start);
+static void upset(tunnel_Kiln *kiln, Drill drill) {
+  for (int64_t i = 0; i < drill.gaps; i++) {
+    unload(kiln, drill, tunnel_Kiln_push_gap(kiln));  // These carts are too early to end a drill.
+    pass_time(kiln, drill, PUSH_SECONDS);
+  }
+  pass_time(kiln, drill, drill.stopped_minutes * 60);
+}
+
+// Pushes on after the upset, until the kiln has recovered or the last cart is out.
+static void follow_carts(tunnel_Kiln *kiln, Drill drill) {
+  for (int64_t id = SETTLING_CARTS + 1;; id++) {
+    Progress progress = unload(kiln, drill, push(kiln, id));
+    if (progress == GAVE_UP) printf("the kiln hadn't recovered by cart %d\n", LAST_CART);
+    if (progress != GOING_ON) return;
+    pass_time(kiln, drill, PUSH_SECONDS);
+  }
+}
+
+static void run_drill(tunnel_Kiln *kiln, Drill drill) {
+  settle(kiln);
+  if (drill.has_alarms) set_alarms(kiln);
+  upset(kiln, drill);
   show_kiln(kiln);
-  follow_carts(kiln, true, start);
+  follow_carts(kiln, drill);
 }
 
 static _Noreturn void usage(void) {
@@ -198,25 +224,25 @@ static int64_t count_from(const char *text) {
   return count;
 }
 
+static Drill drill_from(int argc, char **argv) {
+  if (argc == 2 && !strcmp(argv[1], "steady")) return (Drill){0};
+  if (argc != 3) usage();
+
+  int64_t count = count_from(argv[2]);
+  if (!strcmp(argv[1], "gap")) return (Drill){.gaps = count};
+  if (!strcmp(argv[1], "stoppage")) return (Drill){.stopped_minutes = count};
+  if (!strcmp(argv[1], "alarms")) return (Drill){.stopped_minutes = count, .has_alarms = true};
+  usage();
+}
+
 int main(int argc, char **argv) {
-  int64_t gaps = 0, stopped_minutes = 0;
-  bool has_alarms = argc == 3 && !strcmp(argv[1], "alarms");
-  if (has_alarms) stopped_minutes = count_from(argv[2]);
-  else if (argc == 3 && !strcmp(argv[1], "gap")) gaps = count_from(argv[2]);
-  else if (argc == 3 && !strcmp(argv[1], "stoppage")) stopped_minutes = count_from(argv[2]);
-  else if (argc != 2 || strcmp(argv[1], "steady")) usage();
+  Drill drill = drill_from(argc, argv);
 
   tunnel_KilnOrRefusal made =
       tunnel_Kiln_new((tunnel_ZoneSlice){zones, ZONE_COUNT}, HALL_CELSIUS, AIR_KG_PER_SECOND);
   if (made.kind != tunnel_KilnOrRefusal_ok) refused(made.failed);
-  tunnel_Kiln *kiln = &made.ok;
-
-  for (int64_t id = 1; id <= SETTLING_CARTS; id++) finish_push(kiln, push(kiln, id), false);
-
-  if (has_alarms) alarm_drill(kiln, stopped_minutes);
-  else plain_drill(kiln, gaps, stopped_minutes);
-
-  tunnel_drop_Kiln(kiln);
+  run_drill(&made.ok, drill);
+  tunnel_drop_Kiln(&made.ok);
 
   if (fflush(stdout) || ferror(stdout)) {
     fputs("trainer: couldn't write the results\n", stderr);
