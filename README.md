@@ -1,12 +1,24 @@
 # tunnel
 
-A library that pushes carts of ceramic basins through a tunnel kiln, for a trainer written in C. The
-trainer gives it zones, loads, limits and push times. It carries hot air against the carts, and
-tracks each load's surface and core temperatures, drying and firing. Each cart emerges with a
-verdict, its firing curve, its margins, and the place where it first broke each limit. Alarms can stop
-a run as a load nears a limit, and a load can be sent through again.
+This library simulates a tunnel kiln, so that a crew can learn what a gap or a stoppage does to the
+ceramic basins inside it. It's written in Stet, and the crew's training program calls it from C.
 
-## Try it
+A tunnel kiln is a row of positions, and each holds one cart or a gap. Pushing a cart in moves every
+other cart along, and sends the last one out. The air flows the other way.
+
+Your program supplies the burner zones, the loads, their limits and the times of the pushes. The library
+tracks each load's surface and core temperatures, its drying and its firing. Each cart comes out with a
+report, which gives its verdict, its firing curve, how near it came to each limit, and where it first
+broke any. Alarms can stop a run as a load nears a limit, and a load can be sent through again.
+
+It's proved that carts keep their order, and that each load is judged rightly on the figures that the
+model gives it. The physics behind those figures is only tested, and hasn't been compared with a real
+kiln. The last four sections give the details.
+
+## Run the sample trainer
+
+You need `stet` and a C compiler. From the project's folder, these commands build the library and a
+small trainer, and run its four drills.
 
     stet release tunnel.stet --lib c -o dist/c
     cc -O2 -iquote dist/c hosts/c/trainer.c dist/c/libtunnel.a -pthread -o dist/trainer
@@ -15,7 +27,9 @@ a run as a load nears a limit, and a load can be sent through again.
     dist/trainer stoppage 180
     dist/trainer alarms 180
 
-Each drill prints the kiln, and then the carts as they come out. After the three-hour stoppage:
+Each drill first pushes 120 carts in, to bring the kiln to steady running. Then `steady` carries on,
+`gap 4` leaves four positions empty, and `stoppage 180` stops the carts for 180 minutes. A drill prints
+the kiln as it stands after that, and each cart as it comes out. This is one cart after the stoppage:
 
     cart 98: crack_risk, fired for 260 minutes
         too_much_firing at position 22 (firing), 533 minutes in: surface 1200, core 1200
@@ -35,16 +49,19 @@ ends there with "the kiln hadn't recovered by cart 300", and still exits with 0.
 The kiln, the product and the warning distances are in hosts/c/works.h. They're made up, so put
 your own figures there.
 
-## Call it
+## Call it from C
 
-dist/c/tunnel.h documents every call and field. Build this like the trainer, adding `-iquote hosts/c`.
+This program is hosts/c/example.c. It takes its zones and its basins from works.h.
 
 ```c
+// Pushes a cart into the sample kiln every 20 minutes, and shows each tenth one that comes out.
 #include "works.h"
+
 #include <stdio.h>
 
 int main(void) {
-  tunnel_KilnOrRefusal made = tunnel_Kiln_new((tunnel_ZoneSlice){zones, ZONE_COUNT}, 20, 0.25);
+  tunnel_KilnOrRefusal made =
+      tunnel_Kiln_new((tunnel_ZoneSlice){zones, ZONE_COUNT}, HALL_CELSIUS, AIR_KG_PER_SECOND);
   if (made.kind != tunnel_KilnOrRefusal_ok) return 1;
   tunnel_Kiln *kiln = &made.ok;
 
@@ -52,18 +69,41 @@ int main(void) {
     tunnel_Load load = basins(id);
     tunnel_ReportOrNoneOrRefusal out = tunnel_Kiln_push(kiln, &load);
     if (out.kind != tunnel_ReportOrNoneOrRefusal_ok) return 1;
-    if (out.ok.is_some) {
-      tunnel_Str verdict = tunnel_Verdict_label(out.ok.value.verdict);
-      printf("%d: %.*s\n", (int)out.ok.value.history.load.id, (int)verdict.size, verdict.data);
+
+    const tunnel_Report *report = &out.ok.value;
+    if (out.ok.is_some && report->history.load.id % 10 == 0) {
+      tunnel_Str verdict = tunnel_Verdict_label(report->verdict);
+      printf("cart %d: %.*s\n", (int)report->history.load.id, (int)verdict.size, verdict.data);
     }
     tunnel_drop_ReportOrNone(&out.ok);
-    if (tunnel_Kiln_run(kiln, 20 * 60).kind != tunnel_NothingOrRefusal_ok) return 1;
+
+    if (tunnel_Kiln_run(kiln, PUSH_SECONDS).kind != tunnel_NothingOrRefusal_ok) return 1;
   }
   tunnel_drop_Kiln(kiln);
 }
 ```
 
+These commands build and run it, from the project's folder:
+
+```sh
+stet release tunnel.stet --lib c -o dist/c
+cc -O2 -iquote dist/c hosts/c/example.c dist/c/libtunnel.a -pthread -o dist/example
+dist/example
+```
+
+It prints these lines:
+
+```text
+cart 10: crack_risk
+cart 20: crack_risk
+cart 30: crack_risk
+cart 40: sound
+cart 50: sound
+```
+
 The first carts come out spoiled, since nothing ahead of them has warmed the cooling air.
+
+The build writes dist/c/tunnel.h, which documents every call and field. These are the calls on a kiln.
 
 | `tunnel_Kiln_…` | What it does |
 |-|-|
@@ -78,7 +118,13 @@ The first carts come out spoiled, since nothing ahead of them has warmed the coo
 
 Free each kiln, report, history, watch and message with its `tunnel_drop_…`, and use a kiln from one
 thread at a time. A number that's out of range is refused, and `tunnel_Refusal_message` gives its
-range.
+range. All the ranges are in the `Setting` table of inputs.stet.
+
+## How a load is judged
+
+Each product has its own figures for eight limits. Temperatures are in degrees Celsius, and a *spread* is
+the difference between a load's surface and its core. *Firing* is counted in minutes at the product's
+maturing temperature, so a hotter minute counts for more than one.
 
 | Limit | Broken when | Verdict |
 |-|-|-|
@@ -152,7 +198,8 @@ new report's `history.load` has the temperature and water that it went in with t
 | It has a crack risk, which no later firing may erase | `crack_risk_on_record` |
 | It lists `too_hot` as broken, since slumped ware doesn't recover | `too_hot_on_record` |
 
-The first row that applies is the reason that's given.
+The first row that applies is the reason that's given. The kiln goes only by the report that it's handed,
+so your program has to know which one is a load's latest.
 
 ## Limits of the model
 
@@ -165,6 +212,8 @@ The first row that applies is the reason that's given.
 - Limits are compared exactly, with no allowance for rounding. A load that's exactly at a limit keeps
   it, but one that stays for just its least firing may fall short by 1e-12 minutes. In the same way,
   rounding can tip exactly the most firing over, by 1e-11 minutes, and the load is then overfired.
+- A quartz warning may come just seconds ahead of the breach. In `alarms 180`, 17 carts break
+  `quartz_shock`. Nine of them give no warning, and the other eight give 3 to 6 seconds.
 - A run has no limit on its length, and can't be interrupted. A day of the sample kiln takes about half
   a second.
 - **Spreads can read low, so a load with a small margin may truly be over its limit.** There are two
@@ -182,7 +231,10 @@ The first row that applies is the reason that's given.
 
 ## What's proved
 
-Order and judging:
+`stet prove` proves each of these for every input.
+
+### Order and judging
+
 - A push moves every cart along by one position and reports the one that was last, and no other call
   moves a cart. So carts leave in the order they entered.
 - A load is judged against its own product's limits as it enters and through every second, including
@@ -196,7 +248,8 @@ Order and judging:
 - No breach or point of a cart's curve is ever erased or changed, and a recorded crack risk is always the
   verdict.
 
-Loads going in:
+### Loads going in
+
 - A new load starts unfired, at the temperature and moisture that it was given.
 - A load that's handed back is the same load at the hall's temperature, with exactly the firing and the
   water that it left with. It moves the other carts as a push does, and is judged as any other is. If it
@@ -204,7 +257,8 @@ Loads going in:
 - A report that has a crack risk, or lists `too_hot` as broken, can't be handed back. One that's taken
   lists no broken limit but the two on firing.
 
-Margins and alarms:
+### Margins and alarms
+
 - A margin is the least room that the cart has had, and shows the first second in which it was that low.
   There's none until the limit applies. It's negative exactly when its limit is on record as broken, and
   never gets better. So a report is sound exactly when none of its margins is negative.
@@ -213,7 +267,8 @@ Margins and alarms:
 - A watched run leaves the kiln just as `run` would have after the same seconds, apart from the record
   of which alarms have been given.
 
-Settings and refusals:
+### Settings and refusals
+
 - A call is refused exactly when a number is outside its range, the least firing is above the most, the
   zone, position or alarm doesn't exist, the time is negative, or a report has a negative second or
   position, has a crack risk or was too hot. A refused call changes nothing.
@@ -237,29 +292,30 @@ so its header calls them all unproved.
 
 ## What's only tested
 
-- The temperatures, drying and firing, and that each goes by the load's own product. Tests compare
-  them with textbook answers for two products, with the steam tables, and with a finer solution for
-  generated kilns and loads, thin and wet ones among them. They also try the ends of every range.
-  None of it has been compared with a real kiln.
-- That a later pass adds to the firing that a load went in with, and goes on drying it.
-- That energy balances, that burners stay within their power, and that the air carries heat only
-  toward the entrance.
-- That the air doesn't swing. The test draws kilns and loads of every scale, and fails if the air turns
-  in four seconds running.
-- That the search for each second's heat and drying ends.
-- That it makes no difference how time is split between calls to `run`.
-- That how the alarms are set, and which have been given, has no effect on later temperatures, histories
-  or verdicts. Generated shifts compare a watched kiln with a twin that has no alarms.
-- The order of limits that are broken in the same second.
-- That the ranges are sensible, which reason a refusal gives, and the messages and labels.
-- The C programs.
+`stet test --scripts` checks these on examples and generated inputs, and none of them is proved.
+
+- The temperatures, drying and firing follow the model's equations, and go by each load's own product.
+  Tests compare them with textbook answers for two products, with the steam tables, and with a finer
+  solution for generated kilns and loads, thin and wet ones among them. They also try the ends of every
+  range.
+- A later pass adds to the firing that a load went in with, and goes on drying it.
+- Energy balances, burners stay within their power, and the air carries heat only toward the entrance.
+- The air doesn't swing. The test draws kilns and loads of every scale, and fails if the air turns in
+  four seconds running.
+- The search for each second's heat and drying ends.
+- It makes no difference how time is split between calls to `run`.
+- How the alarms are set, and which have been given, has no effect on later temperatures, histories or
+  verdicts. Generated shifts compare a watched kiln with a twin that has no alarms.
+- Limits that are broken in the same second are listed in the order of the table of limits.
+- The ranges are sensible, a refusal gives the right reason, and the messages and labels are right.
+- The trainer and the example work as this page says.
 
 ## What's checked at run time
 
-Each of these aborts the C program, unless it makes the call inside `tunnel_TRY`:
-- The overflow of the clocks, after two billion years, or of a cart's position.
-- Running out of memory.
-- A limit, verdict, kind of alarm or refusal from C that's none of its cases.
+The C program is aborted in these cases, unless it makes the call inside `tunnel_TRY`:
+- A clock overflows, which takes two billion years, or a cart's position does.
+- Memory runs out.
+- A limit, verdict, kind of alarm or refusal from C is none of its cases.
 
 `tunnel_TRY` saves the program, but **the kiln is lost**, and its shift with it. So is every report or
 other value that was made with the same heap, and later calls with that heap give `tunnel_HEAP_LOST`.

@@ -70,6 +70,18 @@ expect_equal 'each breach has an alarm' \
 grep -A10 '^cart 97:' alarms_180.txt |
   expect_line 'a broken limit has a negative margin' 'margin cooling_shock  *-128.1 degrees'
 
+# Prints the seconds from warning to breach, or "none", for each cart that breaks quartz_shock.
+awk '/^alarm.* quartz_shock / {
+  split($3, time, ":")
+  second = 60 * time[1] + time[2]
+  cart = $7
+  if (/ warning,/) warned[cart] = second
+  else print (cart in warned ? second - warned[cart] : "none")
+}' alarms_180.txt > notice.txt
+expect_equal "README.md's quartz breaches with no warning" "$(grep -c none notice.txt)" 9
+expect_equal "README.md's quartz warnings of 3 to 6 seconds" "$(grep -c '^[3-6]$' notice.txt)" 8
+expect_equal "README.md's quartz breaches in all" "$(grep -c . notice.txt)" 17
+
 # Failures
 
 for arguments in '' 'gap -1' 'steady 5' 'alarms' 'stoppage 1.5' 'stoppage soon'; do
